@@ -1,0 +1,14 @@
+# Notes
+
+## Open questions
+- **Which games are "heap games with limited takes"?** This reads them as the finite octal games: a move takes one of a fixed list of counts from one heap, and may be allowed to split what's left in two. That covers subtraction games, Kayles and Dawson's chess.
+- **When is a game that can repeat refused?** A function can't list all its pieces, so the refusal comes when a question is asked, if a piece that can come back is reachable from the position asked about. The game's other positions are still answered.
+- **Does a piece that comes back beside other pieces count as a repeat?** Here it does, even though the whole position differs, since play could go on forever.
+
+## Rules that must always hold
+1. A piece's number is the smallest that none of its moves leaves, whatever was asked before.
+2. Every move that I'm told wins is legal, and leaves a combined value of exactly zero.
+3. No winning move is left out.
+4. If I'm told that I win, I get a move that wins. If I'm told that I lose, there is no such move.
+5. A pattern that's called proven is right for every heap, however large.
+6. A position from which play can repeat gets a refusal and never an answer, and no other is called repeating.
