@@ -1,0 +1,77 @@
+// Works out the values of a game's pieces, and remembers them.
+
+import ./values { Value, smallest_missing }
+
+// Solves one game. Keep it between questions, since it remembers every value that it has found.
+pub type Solver<Piece: Key + Copy + Owned> {
+  moves_of: fn(Piece) -> List<List<Piece>>,
+  known: Map<Piece, Value>,
+}
+
+// Play could go on forever. Each piece of the cycle has a move that leaves the next one, and the
+// last has a move that leaves the first.
+pub data Repeats<Piece> { cycle: List<Piece> }
+
+Repeats<Piece> is Shown {
+  fn text(self) -> Text {
+    "the game can repeat: a piece comes back after {@cycle.size.with_noun("move", "moves")}"
+  }
+}
+
+// `moves_of` lists a piece's moves, each as the pieces that it leaves behind. It's a named
+// function, or one with some of its arguments given, as in `take_up_to(_, 3)`.
+pub fn Solver.new(take moves_of: fn(Piece) -> List<List<Piece>>) -> Solver<Piece> {
+  Solver { moves_of, known: Map() }
+}
+
+// A piece's Sprague-Grundy number: the smallest combined value that none of its moves leaves.
+pub fn Solver.value(edit self, piece: Piece) -> Value fails Repeats<Piece> {
+  if not @known.has(piece) { @explore(piece) }
+  @known[piece]
+}
+
+// Finds the value of a new piece, and of all that it leads to. The search keeps its own stack, as a
+// game can last for millions of moves.
+fn Solver.explore(edit self, start: Piece) fails Repeats<Piece> {
+  // The pieces that are waiting for a value, in order. Each is left by a move of the one before.
+  var path = Map<Piece, Visit<Piece>>()
+  path[start] = Visit { moves: @moves_of(start) }
+  while not path.is_empty() {
+    last = path.size - 1
+    if path.value_at(last).advance(@known) is some(next) {
+      if path.position(next) is some(at) { fail Repeats { cycle: path.keys()[at..] } }
+      path[next] = Visit { moves: @moves_of(next) }
+    } else {
+      piece = path.key_at(last)
+      @known[piece] = smallest_missing(path.value_at(last).totals)
+      path.swap_remove(piece)
+    }
+  }
+}
+
+// How far the search has got through one piece's moves.
+type Visit<Piece: Key + Copy + Owned> {
+  moves: List<List<Piece>>,
+  // The combined value that each finished move leaves.
+  totals: List<Value> = [],
+  // How many pieces of the next move have been combined, and what they come to.
+  pieces_done: Size = 0,
+  subtotal: Value = 0,
+}
+
+// Combines values until it meets a piece that has none yet, and returns that piece. Returns none
+// when every move is finished.
+fn Visit.advance(edit self, known: Map<Piece, Value>) -> Piece? {
+  while @moves.get(@totals.size) is some(leaves) {
+    if leaves.get(@pieces_done) is some(piece) {
+      value = known.get(piece) else return piece
+      @subtotal ^= value
+      @pieces_done += 1
+    } else {
+      @totals.push(@subtotal)
+      (@pieces_done, @subtotal) = (0, 0)
+    }
+  }
+
+  none
+}

@@ -1,0 +1,55 @@
+import grundy { Repeats, Solver }
+import ./games
+
+fn solver_for(rules: List<List<List<Int>>>) -> Solver<Int> {
+  Solver<Int>.new(games.listed(_, rules))
+}
+
+test "a pass is refused" {
+  var solver = solver_for([[[], [0]]])
+  expect solver.value(0) fails Repeats { cycle: [0] }
+}
+
+test "a piece that comes back beside another is refused" {
+  var solver = solver_for([[], [[0, 1]]])
+  expect solver.value(1) fails Repeats { cycle: [1] }
+}
+
+test "a piece that's reached in two ways, or left twice, doesn't repeat" {
+  var solver = solver_for([[[1], [2], [3, 3]], [[3]], [[3]], [[]]])
+  expect solver.value(0) == 1
+}
+
+test "a refusal names just the cycle, and the solver still works afterward" {
+  var solver = solver_for([[[3], [1]], [[2]], [[3], [1]], [[]]])
+  expect solver.value(0) fails Repeats { cycle: [1, 2] }
+  expect solver.value(3) == 1
+  expect solver.value(0) fails Repeats { cycle: [1, 2] }
+  expect solver.value(2) fails Repeats { cycle: [2, 1] }
+}
+
+expect "{Repeats<Int> { cycle: [1, 2] }}" == "the game can repeat: a piece comes back after 2 moves"
+
+// Whether play can follow one piece and its remains for this many moves.
+fn can_last(rules: [List<List<Int>>], piece: Int, turns: Int) -> Bool {
+  turns == 0 or rules[piece].any(leaves => leaves.any(next => can_last(rules, next, turns - 1)))
+}
+
+test "a piece is refused exactly when play can go on forever" (sketch: games.Sketch) {
+  rules = games.any_rules(sketch)
+  var solver = solver_for(rules)
+  for piece in 0..rules.size {
+    is_endless = can_last(rules, piece, rules.size)
+    _ = solver.value(piece) catch refusal {
+      cycle = refusal.cycle
+      expect is_endless and not cycle.is_empty()
+      for at, member in cycle {
+        expect rules[member].any(leaves => leaves.has(cycle[(at + 1) % cycle.size]))
+      }
+
+      continue
+    }
+
+    expect not is_endless
+  }
+}
