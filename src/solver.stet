@@ -8,6 +8,26 @@ pub type Solver<Piece: Key + Copy + Owned> {
   known: Map<Piece, Value>,
 }
 
+// The first player is the one whose turn it is.
+pub type Player = first | second
+
+// A move in a position, which is a list of pieces.
+pub data Move<Piece: Copy> {
+  // The index of the piece to play in.
+  at: Size,
+  // The index of the move among those that the game lists for that piece.
+  choice: Size,
+  // The pieces that take its place.
+  leaves: List<Piece>,
+}
+
+// The position after the move. Pass the position that the move was found for.
+pub fn Move.applied_to(self, pieces: [Piece]) -> List<Piece> {
+  require @at < pieces.size
+
+  pieces[..@at] + @leaves + pieces[@at + 1..]
+}
+
 // Play could go on forever. Each piece of the cycle has a move that leaves the next one, and the
 // last has a move that leaves the first.
 pub data Repeats<Piece> { cycle: List<Piece> }
@@ -28,6 +48,42 @@ pub fn Solver.new(take moves_of: fn(Piece) -> List<List<Piece>>) -> Solver<Piece
 pub fn Solver.value(edit self, piece: Piece) -> Value fails Repeats<Piece> {
   if not @known.has(piece) { @explore(piece) }
   @known[piece]
+}
+
+// The value of a whole position, which is the exclusive or of its pieces' values.
+pub fn Solver.combined_value(edit self, pieces: [Piece]) -> Value fails Repeats<Piece> {
+  var total: Value = 0
+  for piece in pieces { total ^= @value(piece) }
+  total
+}
+
+// Who wins with perfect play.
+pub fn Solver.winner(edit self, pieces: [Piece]) -> Player fails Repeats<Piece> {
+  if @combined_value(pieces) == 0 { :second } else { :first }
+}
+
+// Every move that wins, in the order of the pieces and then of their moves. It's empty if the
+// player to move loses.
+pub fn Solver.winning_moves(edit self, pieces: [Piece]) -> List<Move<Piece>> fails Repeats<Piece> {
+  total = @combined_value(pieces)
+  var found = List<Move<Piece>>()
+  if total == 0 { return found }
+
+  for at, piece in pieces {
+    // A move wins if what it leaves cancels the other pieces.
+    others = total ^ @known[piece]
+    for choice, leaves in @moves_of(piece) {
+      if combine(@known, leaves) == others { found.push(Move { at, choice, leaves }) }
+    }
+  }
+
+  found
+}
+
+fn combine<Piece: Key>(known: Map<Piece, Value>, pieces: [Piece]) -> Value {
+  var total: Value = 0
+  for piece in pieces { total ^= known[piece] }
+  total
 }
 
 // Finds the value of a new piece, and of all that it leads to. The search keeps its own stack, as a

@@ -30,3 +30,13 @@ pub type Sketch = List<PieceSketch> where 1 <= it.size <= 5
 pub fn any_rules(sketch: Sketch) -> List<List<List<Int>>> {
   sketch.map(moves => moves.map(leaves => leaves.map(pick => Int(pick) % sketch.size)))
 }
+
+// Rules in which a move only leaves pieces with lower numbers, so that play always ends.
+pub fn ending_rules(sketch: Sketch) -> List<List<List<Int>>> {
+  var rules = any_rules(sketch)
+  for piece, edit moves in rules {
+    for edit leaves in moves { leaves.retain(left => left < piece) }
+  }
+
+  rules
+}
