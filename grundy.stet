@@ -3,6 +3,7 @@
 
 pub module
 
+import ./src/heap_game
 import ./src/solver
 import ./src/values
 
@@ -20,3 +21,12 @@ pub type Move<Piece> = solver.Move<Piece>
 
 // How a solver refuses a game that can repeat a position.
 pub type Repeats<Piece> = solver.Repeats<Piece>
+
+// A heap game with limited takes, such as a subtraction game or Kayles.
+pub type HeapGame = heap_game.HeapGame
+
+// The number of counters in a heap, which is any Int that isn't negative.
+pub type HeapSize = heap_game.HeapSize
+
+// Why a heap game's rules were refused.
+pub type InvalidRules = heap_game.InvalidRules

@@ -1,0 +1,93 @@
+// The rules of heap games with limited takes, which are known as finite octal games.
+
+import ./solver { Solver }
+
+// The number of counters in a heap.
+pub type HeapSize = Int where it >= 0
+
+// A number of counters that a move may take from a heap, and what it may leave.
+internal data Rule {
+  count: HeapSize,
+  may_leave_none: Bool,
+  may_leave_one: Bool,
+  may_leave_two: Bool,
+}
+
+// A game in which a move takes counters from one heap, and may split the rest in two.
+pub type HeapGame { internal readonly rules: List<Rule> }
+  // Every heap that a move leaves is smaller than the one it came from, so no position repeats.
+  claim every rule in @rules { rule.count > 0 or not rule.may_leave_one }
+
+// Why a heap game's rules were refused.
+pub type InvalidRules = allows_a_pass | negative_take(Int) | not_an_octal_code
+
+InvalidRules is Shown {
+  fn text(self) -> Text {
+    match self {
+      :allows_a_pass => "the game can repeat: a move may take nothing and split nothing"
+      :negative_take(count) => "a move can't take {count} counters"
+      :not_an_octal_code => "an octal code looks like 0.77, with digits from 0 to 7"
+    }
+  }
+}
+
+// The game in which a move takes one of these counts from a heap. They may be in any order.
+pub fn HeapGame.subtraction(counts: [Int]) -> HeapGame fails InvalidRules {
+  var distinct = counts.sorted()
+  distinct.dedup()
+  from_rules(distinct.map(count => Rule {
+    count: HeapSize.of(count) else fail InvalidRules.negative_take(count),
+    may_leave_none: true,
+    may_leave_one: true,
+    may_leave_two: false,
+  }))
+}
+
+// The game with this octal code, such as "0.77" or ".77" for Kayles. The nth digit after the point
+// is about taking n counters. It's the sum of 1 if that may leave no heap, 2 if it may leave one,
+// and 4 if it may leave two. A 4 before the point lets a move split a heap and take nothing.
+pub fn HeapGame.octal(code: Str) -> HeapGame fails InvalidRules {
+  (whole, some(fraction)) = code.cut('.') else fail :not_an_octal_code
+  if whole.size > 1 or fraction.is_empty() { fail :not_an_octal_code }
+
+  var rules = List<Rule>()
+  for count, byte in (whole.pad_start(1, '0') + fraction).bytes {
+    digit = byte.to_digit(8) else fail :not_an_octal_code
+    if digit == 0 { continue }
+    rules.push(Rule {
+      count,
+      may_leave_none: digit & 1 != 0,
+      may_leave_one: digit & 2 != 0,
+      may_leave_two: digit & 4 != 0,
+    })
+  }
+
+  from_rules(rules)
+}
+
+fn from_rules(take rules: List<Rule>) -> HeapGame fails InvalidRules {
+  if rules.any(rule => rule.count == 0 and (rule.may_leave_none or rule.may_leave_one)) {
+    fail :allows_a_pass
+  }
+
+  HeapGame { rules }
+}
+
+// The heaps that each move leaves, starting with the smallest take. No heap in it is empty, and a
+// split is listed once, with its smaller heap first.
+pub fn HeapGame.moves(self, heap: HeapSize) -> List<List<HeapSize>> {
+  var moves = List<List<HeapSize>>()
+  for rule in @rules {
+    rest = heap - rule.count
+    if rule.may_leave_none and rest == 0 { moves.push([]) }
+    if rule.may_leave_one and rest > 0 { moves.push([rest]) }
+    if rule.may_leave_two {
+      for smaller in 1..rest / 2 + 1 { moves.push([smaller, rest - smaller]) }
+    }
+  }
+
+  moves
+}
+
+// A solver whose pieces are this game's heaps.
+pub fn HeapGame.solver(self) -> Solver<HeapSize> { Solver<HeapSize>.new(HeapGame.moves(self, _)) }
