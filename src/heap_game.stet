@@ -1,6 +1,8 @@
 // The rules of heap games with limited takes, which are known as finite octal games.
 
+import ./sequence
 import ./solver { Solver }
+import ./values { Value }
 
 // The number of counters in a heap.
 pub type HeapSize = Int where it >= 0
@@ -91,3 +93,10 @@ pub fn HeapGame.moves(self, heap: HeapSize) -> List<List<HeapSize>> {
 
 // A solver whose pieces are this game's heaps.
 pub fn HeapGame.solver(self) -> Solver<HeapSize> { Solver<HeapSize>.new(HeapGame.moves(self, _)) }
+
+// The values of the heaps of 0 to `count - 1` counters.
+pub fn HeapGame.values(self, count: Size) -> List<Value> {
+  var terms = List<Value>()
+  sequence.extend(@rules, edit terms, count)
+  terms
+}

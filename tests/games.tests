@@ -40,3 +40,10 @@ pub fn ending_rules(sketch: Sketch) -> List<List<List<Int>>> {
 
   rules
 }
+
+// A generated octal game.
+pub type Digits = List<u8> where 1 <= it.size <= 5
+
+pub fn octal_code(may_only_split: Bool, digits: Digits) -> Text {
+  "{if may_only_split { 4 } else { 0 }}.{digits.map(digit => "{digit % 8}").join("")}"
+}

@@ -41,3 +41,16 @@ test "a heap game's solver finds its winning moves" {
   heaps: List<grundy.HeapSize> = [21, 8]
   expect solver.winning_moves(heaps).map(move => move.applied_to(heaps)) == [[20, 8], [21, 5]]
 }
+
+test "Dawson's chess has its published values" {
+  expect HeapGame.octal("0.137").values(18)
+    == [0, 1, 1, 2, 0, 3, 1, 1, 0, 3, 3, 2, 2, 4, 0, 5, 2, 2]
+}
+
+expect HeapGame.octal("0.77").values(0).is_empty()
+
+test "an octal game's values are its solver's" (may_only_split: Bool, digits: games.Digits) {
+  game = HeapGame.octal(games.octal_code(may_only_split, digits))
+  var solver = game.solver()
+  expect game.values(80) == List.filled_by(80, heap => solver.value(heap))
+}
