@@ -4,6 +4,7 @@
 pub module
 
 import ./src/heap_game
+import ./src/pattern
 import ./src/solver
 import ./src/values
 
@@ -30,3 +31,6 @@ pub type HeapSize = heap_game.HeapSize
 
 // Why a heap game's rules were refused.
 pub type InvalidRules = heap_game.InvalidRules
+
+// The proven repeating pattern of a heap game's values.
+pub type Pattern = pattern.Pattern

@@ -1,5 +1,6 @@
 // The rules of heap games with limited takes, which are known as finite octal games.
 
+import ./pattern { Pattern }
 import ./sequence
 import ./solver { Solver }
 import ./values { Value }
@@ -100,3 +101,8 @@ pub fn HeapGame.values(self, count: Size) -> List<Value> {
   sequence.extend(@rules, edit terms, count)
   terms
 }
+
+// The pattern that the game's values repeat in, if the first `max_terms` of them guarantee one.
+// None doesn't mean that there's no pattern, since more terms may show it. The search stops soon
+// after it has enough, and if heaps can split, its time grows with the square of the terms.
+pub fn HeapGame.pattern(self, max_terms: Size) -> Pattern? { pattern.find(@rules, max_terms) }
