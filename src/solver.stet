@@ -90,19 +90,36 @@ fn combine<Piece: Key>(known: Map<Piece, Value>, pieces: [Piece]) -> Value {
 // game can last for millions of moves.
 fn Solver.explore(edit self, start: Piece) fails Repeats<Piece> {
   // The pieces that are waiting for a value, in order. Each is left by a move of the one before.
-  var path = Map<Piece, Visit<Piece>>()
+  var path = Map<Piece, Visit<Piece>?>()
   path[start] = Visit { moves: @moves_of(start) }
   while not path.is_empty() {
     last = path.size - 1
-    if path.value_at(last).advance(@known) is some(next) {
+    edit visit = path.value_at(last) else {
+      path.value_at(last) = Visit { moves: @moves_of(path.key_at(last)), may_forget: false }
+      continue
+    }
+
+    if visit.advance(@known) is some(next) {
       if path.position(next) is some(at) { fail Repeats { cycle: path.keys()[at..] } }
+      if last >= recent_visits { forget(edit path.value_at(last - recent_visits)) }
       path[next] = Visit { moves: @moves_of(next) }
     } else {
+      value = smallest_missing(visit.totals)
       piece = path.key_at(last)
-      @known[piece] = smallest_missing(path.value_at(last).totals)
+      @known[piece] = value
       path.swap_remove(piece)
     }
   }
+}
+
+// Holding the moves of every piece on a long path takes gigabytes, so a visit is forgotten when the
+// search is this far past it, and starts over later.
+const recent_visits = 32
+
+// That only happens once for each, or a piece with many moves could have them all listed again for
+// each of them.
+fn forget<Piece: Key + Copy + Owned>(edit visit: Visit<Piece>?) {
+  if visit is some(Visit { may_forget: true, .. }) { visit = none }
 }
 
 // How far the search has got through one piece's moves.
@@ -113,6 +130,7 @@ type Visit<Piece: Key + Copy + Owned> {
   // How many pieces of the next move have been combined, and what they come to.
   pieces_done: Size = 0,
   subtotal: Value = 0,
+  may_forget: Bool = true,
 }
 
 // Combines values until it meets a piece that has none yet, and returns that piece. Returns none

@@ -28,6 +28,12 @@ test "a refusal names just the cycle, and the solver still works afterward" {
   expect solver.value(2) fails Repeats { cycle: [2, 1] }
 }
 
+test "a long cycle is named in full" {
+  var solver = solver_for(List.filled_by(500, piece => [[(piece + 1) % 500].list()].list()))
+  ring = List.filled_by(500, piece => piece)
+  expect solver.value(0) fails Repeats { cycle } and cycle == ring
+}
+
 expect "{Repeats<Int> { cycle: [1, 2] }}" == "the game can repeat: a piece comes back after 2 moves"
 
 // Whether play can follow one piece and its remains for this many moves.

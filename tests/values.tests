@@ -37,3 +37,17 @@ test "a long game doesn't run out of stack" {
   var solver = Solver<Int>.new(games.take_up_to(_, 3))
   expect solver.value(300_002) == 2
 }
+
+// Piece (0, 0) has a move to each of 2,000 separate chains, and each chain is a long game.
+fn fan_of_chains(piece: (Int, Int)) -> List<List<(Int, Int)>> {
+  match piece {
+    (0, _) => List.filled_by(2000, index => [(index + 1, 50 + index % 2)].list())
+    (_, 0) => []
+    (chain, length) => [[(chain, length - 1)]]
+  }
+}
+
+test "a piece whose every move starts a long game gets the right value" {
+  var solver = Solver<(Int, Int)>.new(fan_of_chains)
+  expect solver.value((0, 0)) == 2
+}
