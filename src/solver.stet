@@ -1,5 +1,6 @@
 // Works out the values of a game's pieces, and remembers them.
 
+import ./solved { has_all, is_solved, only_grew, stays_solved, total, total_is_kept }
 import ./values { Value, smallest_missing }
 
 // Solves one game. Keep it between questions, since it remembers every value that it has found.
@@ -7,6 +8,8 @@ pub type Solver<Piece: Key + Copy + Owned> {
   moves_of: fn(Piece) -> List<List<Piece>>,
   known: Map<Piece, Value>,
 }
+  // Every value that it remembers is right, and no piece that has one can come back.
+  claim every piece, _ in @known { is_solved(@known, piece, @moves_of(piece)) }
 
 // The first player is the one whose turn it is.
 pub type Player = first | second
@@ -46,15 +49,18 @@ pub fn Solver.new(take moves_of: fn(Piece) -> List<List<Piece>>) -> Solver<Piece
 
 // A piece's Sprague-Grundy number: the smallest combined value that none of its moves leaves.
 pub fn Solver.value(edit self, piece: Piece) -> Value fails Repeats<Piece> {
+  claim only_grew(old @known, @known)
+  claim if succeeds { @known.get(piece) == result }
+
   if not @known.has(piece) { @explore(piece) }
   @known[piece]
 }
 
 // The value of a whole position, which is the exclusive or of its pieces' values.
 pub fn Solver.combined_value(edit self, pieces: [Piece]) -> Value fails Repeats<Piece> {
-  var total: Value = 0
-  for piece in pieces { total ^= @value(piece) }
-  total
+  var combined: Value = 0
+  for piece in pieces { combined ^= @value(piece) }
+  combined
 }
 
 // Who wins with perfect play.
@@ -65,13 +71,13 @@ pub fn Solver.winner(edit self, pieces: [Piece]) -> Player fails Repeats<Piece> 
 // Every move that wins, in the order of the pieces and then of their moves. It's empty if the
 // player to move loses.
 pub fn Solver.winning_moves(edit self, pieces: [Piece]) -> List<Move<Piece>> fails Repeats<Piece> {
-  total = @combined_value(pieces)
+  combined = @combined_value(pieces)
   var found = List<Move<Piece>>()
-  if total == 0 { return found }
+  if combined == 0 { return found }
 
   for at, piece in pieces {
     // A move wins if what it leaves cancels the other pieces.
-    others = total ^ @known[piece]
+    others = combined ^ @known[piece]
     for choice, leaves in @moves_of(piece) {
       if combine(@known, leaves) == others { found.push(Move { at, choice, leaves }) }
     }
@@ -81,18 +87,30 @@ pub fn Solver.winning_moves(edit self, pieces: [Piece]) -> List<Move<Piece>> fai
 }
 
 fn combine<Piece: Key>(known: Map<Piece, Value>, pieces: [Piece]) -> Value {
-  var total: Value = 0
-  for piece in pieces { total ^= known[piece] }
-  total
+  var combined: Value = 0
+  for piece in pieces { combined ^= known[piece] }
+  combined
 }
 
 // Finds the value of a new piece, and of all that it leads to. The search keeps its own stack, as a
 // game can last for millions of moves.
 fn Solver.explore(edit self, start: Piece) fails Repeats<Piece> {
+  proved require not @known.has(start)
+  claim only_grew(old @known, @known)
+  claim if succeeds { @known.has(start) }
+
   // The pieces that are waiting for a value, in order. Each is left by a move of the one before.
   var path = Map<Piece, Visit<Piece>?>()
   path[start] = Visit { moves: @moves_of(start) }
   while not path.is_empty() {
+    invariant only_grew(old @known, @known)
+    invariant every piece, _ in @known { is_solved(@known, piece, @moves_of(piece)) }
+    invariant if path.is_empty() { @known.has(start) } else { path.key_at(0) == start }
+    invariant every piece, _ in path { not @known.has(piece) }
+    invariant every piece, slot in path {
+      if slot is some(open) { open.moves == @moves_of(piece) and open.is_right(@known) }
+    }
+
     last = path.size - 1
     edit visit = path.value_at(last) else {
       path.value_at(last) = Visit { moves: @moves_of(path.key_at(last)), may_forget: false }
@@ -105,8 +123,22 @@ fn Solver.explore(edit self, start: Piece) fails Repeats<Piece> {
       path[next] = Visit { moves: @moves_of(next) }
     } else {
       value = smallest_missing(visit.totals)
+      spec finished = visit
+      spec before = @known
       piece = path.key_at(last)
       @known[piece] = value
+      prove only_grew(before, @known)
+      proof finishing_solves(before, @known, piece, finished, value)
+      prove every other, _ in before { is_solved(@known, other, @moves_of(other)) } by {
+        stays_solved(before, @known, other, @moves_of(other))
+      }
+
+      prove every _, slot in path {
+        if slot is some(open) { open.is_right(@known) }
+      } by {
+        if slot is some(open) { stays_right(before, @known, open) }
+      }
+
       path.swap_remove(piece)
     }
   }
@@ -136,7 +168,17 @@ type Visit<Piece: Key + Copy + Owned> {
 // Combines values until it meets a piece that has none yet, and returns that piece. Returns none
 // when every move is finished.
 fn Visit.advance(edit self, known: Map<Piece, Value>) -> Piece? {
+  proved require @is_right(known)
+  claim @is_right(known) and @moves == old @moves
+  claim if result is some(next) {
+    not known.has(next) and @moves.any(leaves => leaves.has(next))
+  } else {
+    @totals.size == @moves.size
+  }
+
   while @moves.get(@totals.size) is some(leaves) {
+    invariant @is_right(known)
+
     if leaves.get(@pieces_done) is some(piece) {
       value = known.get(piece) else return piece
       @subtotal ^= value
@@ -148,4 +190,58 @@ fn Visit.advance(edit self, known: Map<Piece, Value>) -> Piece? {
   }
 
   none
+}
+
+spec fn Visit.is_right(self, known: Map<Piece, Value>) -> Bool {
+  @totals.size <= @moves.size
+    and (every i in 0..@totals.size {
+      has_all(known, @moves[i]) and @totals[i] == total(known, @moves[i])
+    })
+    and if @moves.get(@totals.size) is some(leaves) {
+      @pieces_done <= leaves.size
+        and has_all(known, leaves[..@pieces_done])
+        and @subtotal == total(known, leaves[..@pieces_done])
+    } else {
+      true
+    }
+}
+
+proof fn stays_right<Piece: Key + Copy + Owned>(
+  before: Map<Piece, Value>,
+  after: Map<Piece, Value>,
+  visit: Visit<Piece>,
+) {
+  require only_grew(before, after), visit.is_right(before)
+  claim visit.is_right(after)
+
+  prove every i in 0..visit.totals.size {
+    has_all(after, visit.moves[i]) and visit.totals[i] == total(after, visit.moves[i])
+  } by {
+    total_is_kept(before, after, visit.moves[i])
+  }
+
+  if visit.moves.get(visit.totals.size) is some(leaves) {
+    total_is_kept(before, after, leaves[..visit.pieces_done])
+  }
+}
+
+proof fn finishing_solves<Piece: Key + Copy + Owned>(
+  before: Map<Piece, Value>,
+  after: Map<Piece, Value>,
+  piece: Piece,
+  visit: Visit<Piece>,
+  value: Value,
+) {
+  require only_grew(before, after),
+    after.get(piece) == value,
+    solved.rank(after, piece) == before.size
+  require visit.is_right(before), visit.totals.size == visit.moves.size
+  require not visit.totals.has(value),
+    every smaller: Value {
+      if smaller < value { visit.totals.has(smaller) }
+    }
+
+  claim is_solved(after, piece, visit.moves)
+
+  stays_right(before, after, visit)
 }
