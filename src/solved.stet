@@ -13,6 +13,17 @@ pub spec fn has_all<Piece: Key + Copy>(known: Map<Piece, Value>, pieces: [Piece]
   every piece in pieces { known.has(piece) }
 }
 
+pub spec fn is_zero<Piece: Key + Copy>(known: Map<Piece, Value>, pieces: [Piece]) -> Bool {
+  has_all(known, pieces) and total(known, pieces) == 0
+}
+
+// The position after a move in the piece at an index.
+pub spec fn replaced<Piece: Copy>(pieces: [Piece], at: Int, leaves: [Piece]) -> [Piece] {
+  require 0 <= at < pieces.size
+
+  pieces[..at] + leaves + pieces[at + 1..]
+}
+
 // The pieces are ranked in the order that they were solved.
 pub spec fn rank<Piece: Key + Copy>(known: Map<Piece, Value>, piece: Piece) -> Int {
   known.position(piece) else known.size
@@ -77,3 +88,74 @@ internal proof fn stays_solved<Piece: Key + Copy>(
     total_is_kept(before, after, leaves)
   }
 }
+
+proof fn total_of_joined<Piece: Key + Copy>(
+  known: Map<Piece, Value>,
+  front: [Piece],
+  back: [Piece],
+) {
+  claim total(known, front + back) == total(known, front) ^ total(known, back)
+
+  if back.last() is some(last) {
+    spec rest = back[..back.size - 1]
+    spec value = known.get(last) else 0
+    total_of_joined(known, front, rest)
+    prove (front + back)[..front.size + rest.size] == front + rest
+    prove total(known, front + back) == total(known, front + rest) ^ value
+    regroup(total(known, front), total(known, rest), value)
+  }
+}
+
+internal proof fn total_after_move<Piece: Key + Copy>(
+  known: Map<Piece, Value>,
+  pieces: [Piece],
+  at: Int,
+  leaves: [Piece],
+) {
+  require 0 <= at < pieces.size, has_all(known, pieces), has_all(known, leaves)
+  claim has_all(known, replaced(pieces, at, leaves))
+  claim (total(known, replaced(pieces, at, leaves)) == 0)
+    == (total(known, leaves) == total(known, pieces) ^ known[pieces[at]])
+
+  total_of_joined(known, pieces[..at], leaves)
+  total_of_joined(known, pieces[..at] + leaves, pieces[at + 1..])
+  total_of_joined(known, pieces[..at + 1], pieces[at + 1..])
+}
+
+// The index of a piece whose value falls when it's combined with `change`, or -1.
+internal spec fn piece_to_lower<Piece: Key + Copy>(
+  known: Map<Piece, Value>,
+  pieces: [Piece],
+  change: Value,
+) -> Int {
+  last = pieces.last() else return -1
+  value = known.get(last) else 0
+  if value ^ change < value {
+    pieces.size - 1
+  } else {
+    piece_to_lower(known, pieces[..pieces.size - 1], change)
+  }
+}
+
+// This is Bouton's argument for Nim: if the total has the top bit of `change`, so does some piece.
+internal proof fn some_piece_can_be_lowered<Piece: Key + Copy>(
+  known: Map<Piece, Value>,
+  pieces: [Piece],
+  change: Value,
+) {
+  require has_all(known, pieces), total(known, pieces) ^ change < total(known, pieces)
+
+  spec at = piece_to_lower(known, pieces, change)
+  claim 0 <= at < pieces.size and known[pieces[at]] ^ change < known[pieces[at]]
+
+  if pieces.last() is some(last) and known[last] ^ change >= known[last] {
+    one_side_falls(total(known, pieces[..pieces.size - 1]), known[last], change)
+    some_piece_can_be_lowered(known, pieces[..pieces.size - 1], change)
+  }
+}
+
+proof fn one_side_falls(a: Value, b: Value, change: Value) {
+  claim if a ^ b ^ change < a ^ b { a ^ change < a or b ^ change < b } by bits
+}
+
+proof fn regroup(a: Value, b: Value, c: Value) { claim (a ^ b) ^ c == a ^ (b ^ c) }

@@ -1,6 +1,8 @@
 // Works out the values of a game's pieces, and remembers them.
 
-import ./solved { has_all, is_solved, only_grew, stays_solved, total, total_is_kept }
+import ./solved {
+  has_all, is_solved, is_zero, replaced, only_grew, stays_solved, total, total_is_kept,
+}
 import ./values { Value, smallest_missing }
 
 // Solves one game. Keep it between questions, since it remembers every value that it has found.
@@ -27,6 +29,7 @@ pub data Move<Piece: Copy> {
 // The position after the move. Pass the position that the move was found for.
 pub fn Move.applied_to(self, pieces: [Piece]) -> List<Piece> {
   require @at < pieces.size
+  claim result == replaced(pieces, @at, @leaves)
 
   pieces[..@at] + @leaves + pieces[@at + 1..]
 }
@@ -58,27 +61,103 @@ pub fn Solver.value(edit self, piece: Piece) -> Value fails Repeats<Piece> {
 
 // The value of a whole position, which is the exclusive or of its pieces' values.
 pub fn Solver.combined_value(edit self, pieces: [Piece]) -> Value fails Repeats<Piece> {
+  claim only_grew(old @known, @known)
+  claim if succeeds { has_all(@known, pieces) and result == total(@known, pieces) }
+
   var combined: Value = 0
-  for piece in pieces { combined ^= @value(piece) }
+  for at, piece in pieces {
+    invariant only_grew(old @known, @known)
+    invariant has_all(@known, pieces[..at]) and combined == total(@known, pieces[..at])
+
+    spec before = @known
+    combined ^= @value(piece)
+    proof total_is_kept(before, @known, pieces[..at])
+  }
+
   combined
 }
 
 // Who wins with perfect play.
 pub fn Solver.winner(edit self, pieces: [Piece]) -> Player fails Repeats<Piece> {
+  claim if succeeds {
+    has_all(@known, pieces) and (result == :second) == (total(@known, pieces) == 0)
+  }
+
   if @combined_value(pieces) == 0 { :second } else { :first }
 }
 
 // Every move that wins, in the order of the pieces and then of their moves. It's empty if the
 // player to move loses.
 pub fn Solver.winning_moves(edit self, pieces: [Piece]) -> List<Move<Piece>> fails Repeats<Piece> {
+  // Each is one of the game's moves, and leaves a combined value of zero.
+  claim if succeeds {
+    every move in result {
+      move.at < pieces.size
+        and @moves_of(pieces[move.at]).get(move.choice) == move.leaves
+        and is_zero(@known, replaced(pieces, move.at, move.leaves))
+    }
+  }
+
+  // No move that leaves zero is missing.
+  claim if succeeds {
+    every at, piece in pieces {
+      every choice, leaves in @moves_of(piece) {
+        if total(@known, replaced(pieces, at, leaves)) == 0 { lists(result, at, choice) }
+      }
+    }
+  }
+
+  // A losing position has no such move, and any other has one.
+  claim if succeeds { result.is_empty() == is_zero(@known, pieces) }
+
   combined = @combined_value(pieces)
+  prove every at, piece in pieces {
+    every leaves in @moves_of(piece) {
+      has_all(@known, replaced(pieces, at, leaves))
+        and (total(@known, replaced(pieces, at, leaves)) == 0)
+          == (total(@known, leaves) == combined ^ @known[piece])
+    }
+  } by {
+    solved.total_after_move(@known, pieces, at, leaves)
+  }
+
   var found = List<Move<Piece>>()
   if combined == 0 { return found }
 
+  spec lowered = solved.piece_to_lower(@known, pieces, combined)
+  proof solved.some_piece_can_be_lowered(@known, pieces, combined)
+  prove solved.can_leave(@known, @moves_of(pieces[lowered]), combined ^ @known[pieces[lowered]])
+
   for at, piece in pieces {
+    invariant every move in found {
+      move.at < pieces.size
+        and @moves_of(pieces[move.at]).get(move.choice) == move.leaves
+        and is_zero(@known, replaced(pieces, move.at, move.leaves))
+    }
+
+    invariant every i in 0..at {
+      every j, left in @moves_of(pieces[i]) {
+        if total(@known, left) == combined ^ @known[pieces[i]] { lists(found, i, j) }
+      }
+    }
+
     // A move wins if what it leaves cancels the other pieces.
     others = combined ^ @known[piece]
     for choice, leaves in @moves_of(piece) {
+      invariant every move in found {
+        move.at < pieces.size
+          and @moves_of(pieces[move.at]).get(move.choice) == move.leaves
+          and is_zero(@known, replaced(pieces, move.at, move.leaves))
+      }
+
+      invariant every i in 0..=at {
+        every j, left in @moves_of(pieces[i]) {
+          if (i < at or j < choice) and total(@known, left) == combined ^ @known[pieces[i]] {
+            lists(found, i, j)
+          }
+        }
+      }
+
       if combine(@known, leaves) == others { found.push(Move { at, choice, leaves }) }
     }
   }
@@ -86,7 +165,13 @@ pub fn Solver.winning_moves(edit self, pieces: [Piece]) -> List<Move<Piece>> fai
   found
 }
 
-fn combine<Piece: Key>(known: Map<Piece, Value>, pieces: [Piece]) -> Value {
+spec fn lists<Piece: Copy>(moves: [Move<Piece>], at: Int, choice: Int) -> Bool {
+  any move in moves { move.at == at and move.choice == choice }
+}
+
+fn combine<Piece: Key + Copy>(known: Map<Piece, Value>, pieces: [Piece]) -> Value {
+  claim result == total(known, pieces)
+
   var combined: Value = 0
   for piece in pieces { combined ^= known[piece] }
   combined
