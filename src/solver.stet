@@ -53,6 +53,7 @@ pub fn Solver.new(take moves_of: fn(Piece) -> List<List<Piece>>) -> Solver<Piece
 // A piece's Sprague-Grundy number: the smallest combined value that none of its moves leaves.
 pub fn Solver.value(edit self, piece: Piece) -> Value fails Repeats<Piece> {
   claim only_grew(old @known, @known)
+  claim if fails Repeats { cycle } { solved.is_cycle(@moves_of, cycle) }
   claim if succeeds { @known.get(piece) == result }
 
   if not @known.has(piece) { @explore(piece) }
@@ -62,6 +63,7 @@ pub fn Solver.value(edit self, piece: Piece) -> Value fails Repeats<Piece> {
 // The value of a whole position, which is the exclusive or of its pieces' values.
 pub fn Solver.combined_value(edit self, pieces: [Piece]) -> Value fails Repeats<Piece> {
   claim only_grew(old @known, @known)
+  claim if fails Repeats { cycle } { solved.is_cycle(@moves_of, cycle) }
   claim if succeeds { has_all(@known, pieces) and result == total(@known, pieces) }
 
   var combined: Value = 0
@@ -82,6 +84,8 @@ pub fn Solver.winner(edit self, pieces: [Piece]) -> Player fails Repeats<Piece> 
   claim if succeeds {
     has_all(@known, pieces) and (result == :second) == (total(@known, pieces) == 0)
   }
+
+  claim if fails Repeats { cycle } { solved.is_cycle(@moves_of, cycle) }
 
   if @combined_value(pieces) == 0 { :second } else { :first }
 }
@@ -109,6 +113,7 @@ pub fn Solver.winning_moves(edit self, pieces: [Piece]) -> List<Move<Piece>> fai
 
   // A losing position has no such move, and any other has one.
   claim if succeeds { result.is_empty() == is_zero(@known, pieces) }
+  claim if fails Repeats { cycle } { solved.is_cycle(@moves_of, cycle) }
 
   combined = @combined_value(pieces)
   prove every at, piece in pieces {
@@ -182,6 +187,7 @@ fn combine<Piece: Key + Copy>(known: Map<Piece, Value>, pieces: [Piece]) -> Valu
 fn Solver.explore(edit self, start: Piece) fails Repeats<Piece> {
   proved require not @known.has(start)
   claim only_grew(old @known, @known)
+  claim if fails Repeats { cycle } { solved.is_cycle(@moves_of, cycle) }
   claim if succeeds { @known.has(start) }
 
   // The pieces that are waiting for a value, in order. Each is left by a move of the one before.
@@ -191,6 +197,10 @@ fn Solver.explore(edit self, start: Piece) fails Repeats<Piece> {
     invariant only_grew(old @known, @known)
     invariant every piece, _ in @known { is_solved(@known, piece, @moves_of(piece)) }
     invariant if path.is_empty() { @known.has(start) } else { path.key_at(0) == start }
+    invariant every i in 1..path.size {
+      solved.leads_to(@moves_of(path.key_at(i - 1)), path.key_at(i))
+    }
+
     invariant every piece, _ in path { not @known.has(piece) }
     invariant every piece, slot in path {
       if slot is some(open) { open.moves == @moves_of(piece) and open.is_right(@known) }
@@ -256,7 +266,7 @@ fn Visit.advance(edit self, known: Map<Piece, Value>) -> Piece? {
   proved require @is_right(known)
   claim @is_right(known) and @moves == old @moves
   claim if result is some(next) {
-    not known.has(next) and @moves.any(leaves => leaves.has(next))
+    not known.has(next) and solved.leads_to(@moves, next)
   } else {
     @totals.size == @moves.size
   }
