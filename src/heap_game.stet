@@ -1,5 +1,6 @@
 // The rules of heap games with limited takes, which are known as finite octal games.
 
+import ./heap_values
 import ./pattern { Pattern }
 import ./sequence
 import ./solver { Solver }
@@ -14,12 +15,22 @@ internal data Rule {
   may_leave_none: Bool,
   may_leave_one: Bool,
   may_leave_two: Bool,
+} where count > 0 or not (may_leave_none or may_leave_one)
+
+// The rule that one digit of an octal code stands for.
+fn Rule.new(count: Int, digit: Int) -> Rule fails InvalidRules {
+  if count < 0 { fail :negative_take(count) }
+  if count == 0 and digit & 3 != 0 { fail :allows_a_pass }
+  Rule {
+    count,
+    may_leave_none: digit & 1 != 0,
+    may_leave_one: digit & 2 != 0,
+    may_leave_two: digit & 4 != 0,
+  }
 }
 
 // A game in which a move takes counters from one heap, and may split the rest in two.
 pub type HeapGame { internal readonly rules: List<Rule> }
-  // Every heap that a move leaves is smaller than the one it came from, so no position repeats.
-  claim every rule in @rules { rule.count > 0 or not rule.may_leave_one }
 
 // Why a heap game's rules were refused.
 pub type InvalidRules = allows_a_pass | negative_take(Int) | not_an_octal_code
@@ -38,12 +49,7 @@ InvalidRules is Shown {
 pub fn HeapGame.subtraction(counts: [Int]) -> HeapGame fails InvalidRules {
   var distinct = counts.sorted()
   distinct.dedup()
-  from_rules(distinct.map(count => Rule {
-    count: HeapSize.of(count) else fail InvalidRules.negative_take(count),
-    may_leave_none: true,
-    may_leave_one: true,
-    may_leave_two: false,
-  }))
+  HeapGame { rules: distinct.map(count => Rule.new(count, digit: 3)) }
 }
 
 // The game with this octal code, such as "0.77" or ".77" for Kayles. The nth digit after the point
@@ -56,21 +62,7 @@ pub fn HeapGame.octal(code: Str) -> HeapGame fails InvalidRules {
   var rules = List<Rule>()
   for count, byte in (whole.pad_start(1, '0') + fraction).bytes {
     digit = byte.to_digit(8) else fail :not_an_octal_code
-    if digit == 0 { continue }
-    rules.push(Rule {
-      count,
-      may_leave_none: digit & 1 != 0,
-      may_leave_one: digit & 2 != 0,
-      may_leave_two: digit & 4 != 0,
-    })
-  }
-
-  from_rules(rules)
-}
-
-fn from_rules(take rules: List<Rule>) -> HeapGame fails InvalidRules {
-  if rules.any(rule => rule.count == 0 and (rule.may_leave_none or rule.may_leave_one)) {
-    fail :allows_a_pass
+    if digit != 0 { rules.push(Rule.new(count, digit)) }
   }
 
   HeapGame { rules }
@@ -97,6 +89,8 @@ pub fn HeapGame.solver(self) -> Solver<HeapSize> { Solver<HeapSize>.new(HeapGame
 
 // The values of the heaps of 0 to `count - 1` counters.
 pub fn HeapGame.values(self, count: Size) -> List<Value> {
+  claim result.size == count and heap_values.are_right(@rules, result)
+
   var terms = List<Value>()
   sequence.extend(@rules, edit terms, count)
   terms

@@ -2,6 +2,7 @@
 // repeat forever.
 
 import ./heap_game { HeapSize, Rule }
+import ./heap_values { are_right }
 import ./sequence
 import ./values { Value }
 
@@ -28,6 +29,8 @@ pub fn Pattern.terms_checked(self) -> Size { @terms.size }
 internal fn find(rules: [Rule], max_terms: Size) -> Pattern? {
   var terms = List<Value>()
   while terms.size < max_terms {
+    invariant are_right(rules, terms)
+
     // Terms cost far more than looking for a pattern does, so they're added an eighth at a time.
     sequence.extend(rules, edit terms, min(max_terms, terms.size + terms.size / 8 + 16))
     if proven_pattern(reach_of(rules), terms) is some(pattern) { return pattern }
