@@ -99,4 +99,8 @@ pub fn HeapGame.values(self, count: Size) -> List<Value> {
 // The pattern that the game's values repeat in, if the first `max_terms` of them guarantee one.
 // None doesn't mean that there's no pattern, since more terms may show it. The search stops soon
 // after it has enough, and if heaps can split, its time grows with the square of the terms.
-pub fn HeapGame.pattern(self, max_terms: Size) -> Pattern? { pattern.find(@rules, max_terms) }
+pub fn HeapGame.pattern(self, max_terms: Size) -> Pattern? {
+  claim if result is some(found) { found.is_right_for(@rules) }
+
+  pattern.find(@rules, max_terms)
+}

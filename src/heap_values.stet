@@ -48,3 +48,10 @@ internal spec fn are_right(rules: [Rule], terms: [Value]) -> Bool {
 internal spec fn term(terms: [Value], heap: Int) -> Value {
   if 0 <= heap < terms.size { terms[heap] } else { 0 }
 }
+
+internal proof fn fewer_terms(rules: [Rule], terms: [Value], count: Int) {
+  require 0 <= count <= terms.size, are_right(rules, terms)
+  claim are_right(rules, terms[..count])
+
+  prove every n in 0..count { term(terms[..count], n) == term(terms, n) }
+}

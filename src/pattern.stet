@@ -2,7 +2,8 @@
 // repeat forever.
 
 import ./heap_game { HeapSize, Rule }
-import ./heap_values { are_right }
+import ./heap_values { are_right, is_right }
+import ./periodicity { Repeating }
 import ./sequence
 import ./values { Value }
 
@@ -17,6 +18,8 @@ pub type Pattern {
 
 // The value of a heap of any size, in constant time.
 pub fn Pattern.value(self, heap: HeapSize) -> Value {
+  claim result == @values().at(heap)
+
   @terms[if heap < @start { heap } else { @start + (heap - @start) % @period }]
 }
 
@@ -26,14 +29,25 @@ pub fn Pattern.cycle(self) -> [Value] { @terms[@start..@start + @period] }
 // How many heaps' values the guarantee rests on.
 pub fn Pattern.terms_checked(self) -> Size { @terms.size }
 
+internal spec fn Pattern.values(self) -> Repeating {
+  Repeating { terms: @terms, start: @start, period: @period }
+}
+
+internal spec fn Pattern.is_right_for(self, rules: [Rule]) -> Bool {
+  values = @values()
+  every heap: HeapSize { is_right(rules, heap, values.at(heap), n => values.at(n)) }
+}
+
 internal fn find(rules: [Rule], max_terms: Size) -> Pattern? {
+  claim if result is some(pattern) { pattern.is_right_for(rules) }
+
   var terms = List<Value>()
   while terms.size < max_terms {
     invariant are_right(rules, terms)
 
     // Terms cost far more than looking for a pattern does, so they're added an eighth at a time.
     sequence.extend(rules, edit terms, min(max_terms, terms.size + terms.size / 8 + 16))
-    if proven_pattern(reach_of(rules), terms) is some(pattern) { return pattern }
+    if proven_pattern(rules, terms) is some(pattern) { return pattern }
   }
 
   none
@@ -43,6 +57,10 @@ internal fn find(rules: [Rule], max_terms: Size) -> Pattern? {
 type Reach { largest_take: HeapSize, can_split: Bool }
 
 fn reach_of(rules: [Rule]) -> Reach {
+  claim every rule in rules {
+    rule.count <= result.largest_take and (result.can_split or not rule.may_leave_two)
+  }
+
   Reach {
     largest_take: rules.map(rule => rule.count).max() else 0,
     can_split: rules.any(rule => rule.may_leave_two),
@@ -58,12 +76,28 @@ fn Reach.terms_needed(self, start: Size, period: Size) -> Size? {
 }
 
 // The pattern with the shortest period, and the earliest start, that these terms guarantee.
-fn proven_pattern(reach: Reach, terms: [Value]) -> Pattern? {
+fn proven_pattern(rules: [Rule], terms: [Value]) -> Pattern? {
+  proved require are_right(rules, terms)
+  claim if result is some(pattern) { pattern.is_right_for(rules) }
+
+  reach = reach_of(rules)
   matches = match_lengths(terms.reversed())
   for period in 1..terms.size {
     start = terms.size - period - matches[period]
     if reach.terms_needed(start, period) is some(needed) and needed <= terms.size {
-      return Pattern { start, period, terms: terms[..needed] }
+      pattern = Pattern { start, period, terms: terms[..needed] }
+      spec values = pattern.values()
+      prove every n in start + period..terms.size { terms[n] == terms[n - period] } by {
+        prove terms.reversed()[terms.size - 1 - n]
+          == terms.reversed()[period + (terms.size - 1 - n)]
+      }
+
+      proof heap_values.fewer_terms(rules, terms, needed)
+      prove every heap: HeapSize { is_right(rules, heap, values.at(heap), n => values.at(n)) } by {
+        periodicity.holds_forever(rules, values, heap)
+      }
+
+      return pattern
     }
   }
 
@@ -73,16 +107,43 @@ fn proven_pattern(reach: Reach, terms: [Value]) -> Pattern? {
 // For each shift, how many items `items[shift..]` has in common with the front of `items`. This is
 // the Z algorithm, which takes linear time even on long runs of one value.
 fn match_lengths(items: [Value]) -> List<Size> {
+  claim result.size == items.size
+  claim every shift, length in result { is_match(items, shift, length) }
+
   var lengths = List.filled(items.size, Size(items.size))
 
   // `items[left..right]` is the match that ends furthest along.
   var left = 0, right = 0
   for shift in 1..items.size {
+    invariant lengths.size == items.size
+    invariant every earlier in 0..min(shift, items.size) {
+      is_match(items, earlier, lengths[earlier])
+    }
+
+    invariant 0 <= left < shift and (left > 0 or right == 0) and is_match(items, left, right - left)
+
     var length = if shift < right { min(lengths[shift - left], right - shift) } else { 0 }
-    while shift + length < items.size and items[length] == items[shift + length] { length += 1 }
+    prove every i in 0..length { items[i] == items[shift + i] } by {
+      prove items[i] == items[shift - left + i]
+      prove items[shift - left + i] == items[left + (shift - left + i)]
+    }
+
+    while shift + length < items.size and items[length] == items[shift + length] {
+      invariant is_match(items, shift, length)
+
+      length += 1
+    }
+
     lengths[shift] = length
     if shift + length > right { (left, right) = (shift, shift + length) }
   }
 
   lengths
+}
+
+spec fn is_match(items: [Value], shift: Int, length: Int) -> Bool {
+  shift >= 0
+    and length >= 0
+    and shift + length <= items.size
+    and every i in 0..length { items[i] == items[shift + i] }
 }

@@ -1,0 +1,120 @@
+// A proof of Guy and Smith's periodicity theorem. Nothing here is compiled.
+//
+// Past a certain size, each move from a heap leaves some heap that's a full period into the
+// pattern. Taking a period off that one gives a move of the same value from a heap that's a period
+// smaller, and the other way round. So the two heaps have the same value.
+
+import ./heap_game { Rule }
+import ./heap_values { are_right, can_leave, is_right, rule_can_leave, term }
+import ./values { Value }
+
+// The endless sequence that begins as `terms` does, and repeats from `start` on.
+internal spec data Repeating { terms: List<Value>, start: Int, period: Int }
+
+internal spec fn Repeating.at(self, heap: Int) -> Value {
+  opaque
+
+  if heap < @start or @period <= 0 { return term(@terms, heap) }
+  term(@terms, @start + (heap - @start) % @period)
+}
+
+// Whether the heap is past that size, for one rule's moves.
+internal spec fn Repeating.is_large(self, rule: Rule, heap: Int) -> Bool {
+  span = max(@start, 1) + @period
+  heap - rule.count >= if rule.may_leave_two { 2 * span } else { span }
+}
+
+// If enough right terms follow the pattern, it's right for any heap.
+internal proof fn holds_forever(rules: [Rule], values: Repeating, heap: Int) {
+  require heap >= 0, values.start >= 0, values.period > 0
+  require values.start + values.period <= values.terms.size
+  require are_right(rules, values.terms)
+  require every n in values.start + values.period..values.terms.size {
+    values.terms[n] == values.terms[n - values.period]
+  }
+
+  require every rule in rules { values.is_large(rule, values.terms.size) }
+  decreases heap
+  claim is_right(rules, heap, values.at(heap), n => values.at(n))
+
+  if heap < values.terms.size {
+    prove every n in 0..values.terms.size { values.at(n) == term(values.terms, n) } by {
+      begins_with_terms(values, n)
+    }
+  } else {
+    holds_forever(rules, values, heap - values.period)
+    repeats(values, heap)
+    prove every rule in rules {
+      every value: Value {
+        rule_can_leave(rule, heap, value, n => values.at(n))
+          == rule_can_leave(rule, heap - values.period, value, n => values.at(n))
+      }
+    } by {
+      has_the_same_moves(rule, values, heap, value)
+    }
+  }
+}
+
+proof fn repeats(values: Repeating, heap: Int) {
+  require values.period > 0, heap >= values.start + values.period
+  claim values.at(heap) == values.at(heap - values.period)
+
+  prove (heap - values.start) % values.period
+    == (heap - values.period - values.start) % values.period
+}
+
+proof fn begins_with_terms(values: Repeating, heap: Int) {
+  require 0 <= heap < values.terms.size, values.start >= 0, values.period > 0
+  require every n in values.start + values.period..values.terms.size {
+    values.terms[n] == values.terms[n - values.period]
+  }
+
+  decreases heap
+  claim values.at(heap) == values.terms[heap]
+
+  if heap >= values.start + values.period {
+    repeats(values, heap)
+    begins_with_terms(values, heap - values.period)
+  }
+}
+
+proof fn has_the_same_moves(rule: Rule, values: Repeating, heap: Int, value: Value) {
+  require values.period > 0, values.is_large(rule, heap)
+  claim rule_can_leave(rule, heap, value, n => values.at(n))
+    == rule_can_leave(rule, heap - values.period, value, n => values.at(n))
+
+  spec rest = heap - rule.count
+  spec shorter = rest - values.period
+  repeats(values, rest)
+  if rule.may_leave_two {
+    prove every part in 1..rest {
+      values.can_split(shorter, values.at(part) ^ values.at(rest - part))
+    } by {
+      shrink_split(values, part, rest - part)
+    }
+
+    prove every part in 1..shorter {
+      values.can_split(rest, values.at(part) ^ values.at(shorter - part))
+    } by {
+      grow_split(values, part, shorter - part)
+    }
+  }
+}
+
+spec fn Repeating.can_split(self, rest: Int, value: Value) -> Bool {
+  any part in 1..rest { @at(part) ^ @at(rest - part) == value }
+}
+
+proof fn shrink_split(values: Repeating, a: Int, b: Int) {
+  require values.period > 0, a > 0, b > 0, a + b >= 2 * (max(values.start, 1) + values.period)
+  claim values.can_split(a + b - values.period, values.at(a) ^ values.at(b))
+
+  if a >= b { repeats(values, a) } else { repeats(values, b) }
+}
+
+proof fn grow_split(values: Repeating, a: Int, b: Int) {
+  require values.period > 0, a > 0, b > 0, a + b >= 2 * values.start
+  claim values.can_split(a + b + values.period, values.at(a) ^ values.at(b))
+
+  if a >= b { repeats(values, a + values.period) } else { repeats(values, b + values.period) }
+}
