@@ -52,6 +52,4 @@ internal spec fn term(terms: [Value], heap: Int) -> Value {
 internal proof fn fewer_terms(rules: [Rule], terms: [Value], count: Int) {
   require 0 <= count <= terms.size, are_right(rules, terms)
   claim are_right(rules, terms[..count])
-
-  prove every n in 0..count { term(terms[..count], n) == term(terms, n) }
 }

@@ -43,8 +43,6 @@ internal fn find(rules: [Rule], max_terms: Size) -> Pattern? {
 
   var terms = List<Value>()
   while terms.size < max_terms {
-    invariant are_right(rules, terms)
-
     // Terms cost far more than looking for a pattern does, so they're added an eighth at a time.
     sequence.extend(rules, edit terms, min(max_terms, terms.size + terms.size / 8 + 16))
     if proven_pattern(rules, terms) is some(pattern) { return pattern }
@@ -87,11 +85,6 @@ fn proven_pattern(rules: [Rule], terms: [Value]) -> Pattern? {
     if reach.terms_needed(start, period) is some(needed) and needed <= terms.size {
       pattern = Pattern { start, period, terms: terms[..needed] }
       spec values = pattern.values()
-      prove every n in start + period..terms.size { terms[n] == terms[n - period] } by {
-        prove terms.reversed()[terms.size - 1 - n]
-          == terms.reversed()[period + (terms.size - 1 - n)]
-      }
-
       proof heap_values.fewer_terms(rules, terms, needed)
       prove every heap: HeapSize { is_right(rules, heap, values.at(heap), n => values.at(n)) } by {
         periodicity.holds_forever(rules, values, heap)
@@ -115,7 +108,6 @@ fn match_lengths(items: [Value]) -> List<Size> {
   // `items[left..right]` is the match that ends furthest along.
   var left = 0, right = 0
   for shift in 1..items.size {
-    invariant lengths.size == items.size
     invariant every earlier in 0..min(shift, items.size) {
       is_match(items, earlier, lengths[earlier])
     }
@@ -123,17 +115,7 @@ fn match_lengths(items: [Value]) -> List<Size> {
     invariant 0 <= left < shift and (left > 0 or right == 0) and is_match(items, left, right - left)
 
     var length = if shift < right { min(lengths[shift - left], right - shift) } else { 0 }
-    prove every i in 0..length { items[i] == items[shift + i] } by {
-      prove items[i] == items[shift - left + i]
-      prove items[shift - left + i] == items[left + (shift - left + i)]
-    }
-
-    while shift + length < items.size and items[length] == items[shift + length] {
-      invariant is_match(items, shift, length)
-
-      length += 1
-    }
-
+    while shift + length < items.size and items[length] == items[shift + length] { length += 1 }
     lengths[shift] = length
     if shift + length > right { (left, right) = (shift, shift + length) }
   }

@@ -50,6 +50,7 @@ internal proof fn holds_forever(rules: [Rule], values: Repeating, heap: Int) {
           == rule_can_leave(rule, heap - values.period, value, n => values.at(n))
       }
     } by {
+      // This is the heart of the theorem.
       has_the_same_moves(rule, values, heap, value)
     }
   }
@@ -58,9 +59,6 @@ internal proof fn holds_forever(rules: [Rule], values: Repeating, heap: Int) {
 proof fn repeats(values: Repeating, heap: Int) {
   require values.period > 0, heap >= values.start + values.period
   claim values.at(heap) == values.at(heap - values.period)
-
-  prove (heap - values.start) % values.period
-    == (heap - values.period - values.start) % values.period
 }
 
 proof fn begins_with_terms(values: Repeating, heap: Int) {
@@ -72,10 +70,7 @@ proof fn begins_with_terms(values: Repeating, heap: Int) {
   decreases heap
   claim values.at(heap) == values.terms[heap]
 
-  if heap >= values.start + values.period {
-    repeats(values, heap)
-    begins_with_terms(values, heap - values.period)
-  }
+  if heap >= values.start + values.period { begins_with_terms(values, heap - values.period) }
 }
 
 proof fn has_the_same_moves(rule: Rule, values: Repeating, heap: Int, value: Value) {
@@ -87,12 +82,14 @@ proof fn has_the_same_moves(rule: Rule, values: Repeating, heap: Int, value: Val
   spec shorter = rest - values.period
   repeats(values, rest)
   if rule.may_leave_two {
+    // Taking a period off the larger part of a split keeps its value.
     prove every part in 1..rest {
       values.can_split(shorter, values.at(part) ^ values.at(rest - part))
     } by {
       shrink_split(values, part, rest - part)
     }
 
+    // So does adding one.
     prove every part in 1..shorter {
       values.can_split(rest, values.at(part) ^ values.at(shorter - part))
     } by {

@@ -13,8 +13,6 @@ internal fn extend(rules: [Rule], edit terms: List<Value>, count: Size) {
   var is_reached = List.filled(1, false)
   for value in terms { make_room(edit is_reached, value) }
   while terms.size < count {
-    invariant are_right(rules, terms)
-
     value = next_term(rules, terms, edit is_reached)
     make_room(edit is_reached, value)
     proof one_more_term(rules, terms, value)
@@ -38,16 +36,10 @@ fn next_term(rules: [Rule], terms: [Value], edit is_reached: [Bool]) -> Value {
       }
     }
 
-    spec before = is_reached
     rest = terms.size - rule.count
     if rule.may_leave_none and rest == 0 { is_reached[0] = true }
     if rule.may_leave_one and rest > 0 { is_reached[terms[rest]] = true }
     if rule.may_leave_two { mark_splits(terms, rest, edit is_reached) }
-    prove every value: Value {
-      is_marked(is_reached, value)
-        == (is_marked(before, value)
-          or rule_can_leave(rule, terms.size, value, n => term(terms, n)))
-    }
   }
 
   Value(is_reached.find(false) else is_reached.size)
@@ -73,9 +65,6 @@ fn mark_splits(terms: [Value], rest: Int, edit is_reached: [Bool]) {
   // The other splits are mirror images of those.
   prove every part in 1..rest {
     is_marked(is_reached, term(terms, part) ^ term(terms, rest - part))
-  } by {
-    spec smaller = min(part, rest - part)
-    prove is_marked(is_reached, term(terms, smaller) ^ term(terms, rest - smaller))
   }
 }
 

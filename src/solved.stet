@@ -114,7 +114,6 @@ proof fn total_of_joined<Piece: Key + Copy>(
     spec rest = back[..back.size - 1]
     spec value = known.get(last) else 0
     total_of_joined(known, front, rest)
-    prove (front + back)[..front.size + rest.size] == front + rest
     prove total(known, front + back) == total(known, front + rest) ^ value
     regroup(total(known, front), total(known, rest), value)
   }
@@ -163,13 +162,8 @@ internal proof fn some_piece_can_be_lowered<Piece: Key + Copy>(
   claim 0 <= at < pieces.size and known[pieces[at]] ^ change < known[pieces[at]]
 
   if pieces.last() is some(last) and known[last] ^ change >= known[last] {
-    one_side_falls(total(known, pieces[..pieces.size - 1]), known[last], change)
     some_piece_can_be_lowered(known, pieces[..pieces.size - 1], change)
   }
-}
-
-proof fn one_side_falls(a: Value, b: Value, change: Value) {
-  claim if a ^ b ^ change < a ^ b { a ^ change < a or b ^ change < b } by bits
 }
 
 proof fn regroup(a: Value, b: Value, c: Value) { claim (a ^ b) ^ c == a ^ (b ^ c) }

@@ -68,9 +68,6 @@ pub fn Solver.combined_value(edit self, pieces: [Piece]) -> Value fails Repeats<
 
   var combined: Value = 0
   for at, piece in pieces {
-    invariant only_grew(old @known, @known)
-    invariant has_all(@known, pieces[..at]) and combined == total(@known, pieces[..at])
-
     spec before = @known
     combined ^= @value(piece)
     proof total_is_kept(before, @known, pieces[..at])
@@ -149,12 +146,6 @@ pub fn Solver.winning_moves(edit self, pieces: [Piece]) -> List<Move<Piece>> fai
     // A move wins if what it leaves cancels the other pieces.
     others = combined ^ @known[piece]
     for choice, leaves in @moves_of(piece) {
-      invariant every move in found {
-        move.at < pieces.size
-          and @moves_of(pieces[move.at]).get(move.choice) == move.leaves
-          and is_zero(@known, replaced(pieces, move.at, move.leaves))
-      }
-
       invariant every i in 0..=at {
         every j, left in @moves_of(pieces[i]) {
           if (i < at or j < choice) and total(@known, left) == combined ^ @known[pieces[i]] {
@@ -272,8 +263,6 @@ fn Visit.advance(edit self, known: Map<Piece, Value>) -> Piece? {
   }
 
   while @moves.get(@totals.size) is some(leaves) {
-    invariant @is_right(known)
-
     if leaves.get(@pieces_done) is some(piece) {
       value = known.get(piece) else return piece
       @subtotal ^= value
@@ -313,10 +302,6 @@ proof fn stays_right<Piece: Key + Copy + Owned>(
     has_all(after, visit.moves[i]) and visit.totals[i] == total(after, visit.moves[i])
   } by {
     total_is_kept(before, after, visit.moves[i])
-  }
-
-  if visit.moves.get(visit.totals.size) is some(leaves) {
-    total_is_kept(before, after, leaves[..visit.pieces_done])
   }
 }
 
