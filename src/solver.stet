@@ -1,9 +1,10 @@
-// Works out the values of a game's pieces, and remembers them.
+// Works out the values of a game's pieces, remembers them, and plays by them.
 
 import ./solved {
   has_all, is_solved, is_zero, replaced, only_grew, stays_solved, total, total_is_kept,
 }
 import ./values { Value, smallest_missing }
+import ./visit { Visit, finishing_solves, stays_right }
 
 // Solves one game. Keep it between questions, since it remembers every value that it has found.
 pub type Solver<Piece: Key + Copy + Owned> {
@@ -238,90 +239,4 @@ const recent_visits = 32
 // each of them.
 fn forget<Piece: Key + Copy + Owned>(edit visit: Visit<Piece>?) {
   if visit is some(Visit { may_forget: true, .. }) { visit = none }
-}
-
-// How far the search has got through one piece's moves.
-type Visit<Piece: Key + Copy + Owned> {
-  moves: List<List<Piece>>,
-  // The combined value that each finished move leaves.
-  totals: List<Value> = [],
-  // How many pieces of the next move have been combined, and what they come to.
-  pieces_done: Size = 0,
-  subtotal: Value = 0,
-  may_forget: Bool = true,
-}
-
-// Combines values until it meets a piece that has none yet, and returns that piece. Returns none
-// when every move is finished.
-fn Visit.advance(edit self, known: Map<Piece, Value>) -> Piece? {
-  proved require @is_right(known)
-  claim @is_right(known) and @moves == old @moves
-  claim if result is some(next) {
-    not known.has(next) and solved.leads_to(@moves, next)
-  } else {
-    @totals.size == @moves.size
-  }
-
-  while @moves.get(@totals.size) is some(leaves) {
-    if leaves.get(@pieces_done) is some(piece) {
-      value = known.get(piece) else return piece
-      @subtotal ^= value
-      @pieces_done += 1
-    } else {
-      @totals.push(@subtotal)
-      (@pieces_done, @subtotal) = (0, 0)
-    }
-  }
-
-  none
-}
-
-spec fn Visit.is_right(self, known: Map<Piece, Value>) -> Bool {
-  @totals.size <= @moves.size
-    and (every i in 0..@totals.size {
-      has_all(known, @moves[i]) and @totals[i] == total(known, @moves[i])
-    })
-    and if @moves.get(@totals.size) is some(leaves) {
-      @pieces_done <= leaves.size
-        and has_all(known, leaves[..@pieces_done])
-        and @subtotal == total(known, leaves[..@pieces_done])
-    } else {
-      true
-    }
-}
-
-proof fn stays_right<Piece: Key + Copy + Owned>(
-  before: Map<Piece, Value>,
-  after: Map<Piece, Value>,
-  visit: Visit<Piece>,
-) {
-  require only_grew(before, after), visit.is_right(before)
-  claim visit.is_right(after)
-
-  prove every i in 0..visit.totals.size {
-    has_all(after, visit.moves[i]) and visit.totals[i] == total(after, visit.moves[i])
-  } by {
-    total_is_kept(before, after, visit.moves[i])
-  }
-}
-
-proof fn finishing_solves<Piece: Key + Copy + Owned>(
-  before: Map<Piece, Value>,
-  after: Map<Piece, Value>,
-  piece: Piece,
-  visit: Visit<Piece>,
-  value: Value,
-) {
-  require only_grew(before, after),
-    after.get(piece) == value,
-    solved.rank(after, piece) == before.size
-  require visit.is_right(before), visit.totals.size == visit.moves.size
-  require not visit.totals.has(value),
-    every smaller: Value {
-      if smaller < value { visit.totals.has(smaller) }
-    }
-
-  claim is_solved(after, piece, visit.moves)
-
-  stays_right(before, after, visit)
 }
