@@ -1,2 +1,81 @@
 # grundy
-A Stet package that solves take-turns games which fall apart into independent pieces, by giving each piece a Sprague-Grundy number.
+A Stet package that solves take-turns games which fall apart into independent pieces. It suits any game where both players have the same moves and the last to move wins. You list what each move leaves of a piece. The package remembers one Sprague-Grundy number, or *value*, for each piece, and combines those to play any collection of pieces perfectly.
+
+Add it to a project with `stet add PATH/TO/THIS/FOLDER games/grundy`.
+
+```stet
+import games/grundy { HeapGame, Solver }
+
+// Grundy's game: split a heap into two of different sizes.
+fn split_unevenly(heap: Int) -> List<List<Int>> {
+  var moves = List<List<Int>>()
+  for smaller in 1..(heap + 1) / 2 { moves.push([smaller, heap - smaller]) }
+  moves
+}
+
+fn main() {
+  var solver = Solver<Int>.new(split_unevenly)
+  position = [5, 6]
+  Console.print("{solver.winner(position)}")  // first
+  for move in solver.winning_moves(position) {
+    Console.print("{move.applied_to(position)}")  // [2, 3, 6] and then [5, 1, 5]
+  }
+
+  if HeapGame.octal("0.77").pattern(max_terms: 1000) is some(kayles) {
+    Console.print("period {kayles.period} from {kayles.start}")  // period 12 from 71
+    Console.print("{kayles.value(1_000_000_000_000)}")  // 1
+  }
+}
+```
+
+demo/main.stet plays Cram, whose pieces are regions of a board. Build it with `stet build demo/main.stet -o tmp/demo`, and run `tmp/demo`.
+
+## Any game
+A piece can be any value that could be a Map's key, and a position is a list of pieces.
+
+| Call | What it gives |
+|-|-|
+| `Solver<Piece>.new(moves_of)` | A solver. `moves_of` is a named function, or one with some arguments given, as in `take_up_to(_, 3)`. It returns `[]` if a piece has no moves, and `[[]]` if its one move leaves nothing. |
+| `solver.value(piece)` | The piece's value. |
+| `solver.combined_value(pieces)` | The exclusive or of their values. |
+| `solver.winner(pieces)` | `:first` if the player to move wins, or else `:second`. |
+| `solver.winning_moves(pieces)` | All the winning moves. Each has the piece's index `at`, its `choice` among that piece's moves, and the pieces that it `leaves`. |
+| `move.applied_to(pieces)` | The position after the move. |
+
+If play from the pieces that you ask about could bring a piece back, the call fails with `Repeats`, whose `cycle` shows how. The solver still answers for other positions.
+
+The solver visits every piece that play can reach, so make equal pieces compare as equal. Rules that make new pieces forever, such as a heap that can shrink below zero, can't be told from a long game, and run until memory is gone.
+
+## Heap games with limited takes
+| Call | What it gives |
+|-|-|
+| `HeapGame.subtraction([1, 3, 4])` | The game where a move takes one of those counts from a heap. |
+| `HeapGame.octal("0.77")` | A game that may also split heaps. The nth digit is about taking n counters: add 1 if that may leave no heap, 2 if one heap, and 4 if two. A 4 before the point allows a split that takes nothing. |
+| `game.solver()` | A Solver whose pieces are of type `HeapSize`, an Int that isn't negative. |
+| `game.moves(heap)`, `game.values(count)` | One heap's moves, and the values of heaps 0 to `count - 1`. |
+| `game.pattern(max_terms)` | The proven pattern, or none if that many terms don't guarantee one. |
+| `pattern.start`, `.period`, `.cycle()` | The heap from which values repeat, how often, and which values. |
+| `pattern.value(heap)` | The value of a heap of any size, at once. |
+| `pattern.terms_checked()` | How many terms the guarantee rests on. |
+
+Both ways to make a game fail with `InvalidRules` if the rules are malformed or allow a pass.
+
+By Guy and Smith's theorem, a pattern needs `max(start, 1) + period` terms, or twice that if heaps can split, plus the largest take. With splits, the time grows with the square of the terms: 0.127 needs 93,167 and takes a second, and 0.16 needs 509,622 and takes half a minute.
+
+## What's proved
+These hold for calls that return or fail.
+- Each value that a solver gives or remembers is the smallest that none of the piece's moves leaves.
+- Every move reported as winning is one of the game's moves, and leaves a combined value of zero. No move that does so is left out.
+- The second player is named exactly when the combined value is zero, which is exactly when there's no winning move.
+- A position from which a piece can come back never gets an answer, and the cycle in a refusal is a real one.
+- A heap game's `values` are right for its rules, and so is a pattern's `value` for every heap, however large.
+
+The solver's proofs are checked for games on Int pieces with any finite table of moves (proved.stet), for heap games, and for the demo's Cram. To have them checked for your own game, put a claim on a function of yours that calls the solver.
+
+## What's only tested
+- That the search ends, and that a refusal's cycle can be reached from the position.
+- That leaving zero really wins, by comparing with games played out in full, and that winning moves come once each and in order.
+- Reading a heap game's rules from its code or its counts, and listing its moves.
+- That a pattern is found when there are enough terms, with the shortest period and the earliest start, and its `cycle` and `terms_checked`. Well-known games are compared with their published patterns.
+
+Indexes and arithmetic that the compiler hasn't proved safe are checked at run time.
