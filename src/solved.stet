@@ -133,6 +133,12 @@ internal proof fn total_after_move<Piece: Key + Copy>(
   total_of_joined(known, pieces[..at], leaves)
   total_of_joined(known, pieces[..at] + leaves, pieces[at + 1..])
   total_of_joined(known, pieces[..at + 1], pieces[at + 1..])
+
+  // Without these steps the search is so long that it can fail in a project that imports this one.
+  spec front = total(known, pieces[..at])
+  spec back = total(known, pieces[at + 1..])
+  prove total(known, pieces[..at + 1]) == front ^ known[pieces[at]]  // It ends with the piece.
+  cancels(front, back, known[pieces[at]], total(known, leaves))  // The rest is about bits alone.
 }
 
 // The index of a piece whose value falls when it's combined with `change`, or -1.
@@ -167,3 +173,7 @@ internal proof fn some_piece_can_be_lowered<Piece: Key + Copy>(
 }
 
 proof fn regroup(a: Value, b: Value, c: Value) { claim (a ^ b) ^ c == a ^ (b ^ c) }
+
+proof fn cancels(front: Value, back: Value, was: Value, now: Value) {
+  claim (front ^ now ^ back == 0) == (now == front ^ was ^ back ^ was)
+}
