@@ -12,3 +12,9 @@
 4. If I'm told that I win, I get a move that wins. If I'm told that I lose, there is no such move.
 5. A pattern that's called proven is right for every heap, however large.
 6. A position from which play can repeat gets a refusal and never an answer, and no other is called repeating.
+
+## Other rules
+- Winning moves come in the order of the pieces, and then of each piece's moves. Equal pieces each get their own, and a move that a game lists twice is reported twice.
+- A heap game lists a split once, with the smaller heap first, and never leaves an empty heap.
+- A subtraction game's counts may be in any order, and one that's given twice counts once.
+- An octal code needs its point and a digit after it. The 0 before the point may be left out.
