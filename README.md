@@ -74,6 +74,7 @@ The solver's proofs are checked for games on Int pieces with any finite table of
 
 ## What's only tested
 - That the search ends, and that a refusal's cycle can be reached from the position.
+- That a long search stays cheap, by solving a deep game under a limit on memory and a wide one under a limit on time (test/search_cost.stet).
 - That leaving zero really wins, by comparing with games played out in full, and that winning moves come once each and in order.
 - Reading a heap game's rules from its code or its counts, and listing its moves.
 - That a pattern is found when there are enough terms, with the shortest period and the earliest start, and its `cycle` and `terms_checked`. Well-known games are compared with their published patterns.

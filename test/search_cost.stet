@@ -1,0 +1,47 @@
+// A long search has to forget the moves of pieces that are far behind it, and mustn't list them
+// again too often. Neither changes an answer, so these games are solved under limits that only a
+// search which does both can meet.
+
+import grundy { Solver, Value }
+import tasks { Limits }
+
+// A chain's number, and how many moves are left in it.
+type Piece = (Int, Int)
+
+// Each piece lists its one move a thousand times.
+fn wide_chain(piece: Piece) -> List<List<Piece>> {
+  (chain, length) = piece
+  if length == 0 { [] } else { List.filled(1000, [(chain, length - 1)].list()) }
+}
+
+// Piece (0, n) has n moves, which lead to 5,000 chains. Each is long enough for it to be forgotten.
+fn fan_of_chains(piece: Piece) -> List<List<Piece>> {
+  match piece {
+    (0, moves) => List.filled_by(moves, index => [(index % 5000 + 1, 200)].list())
+    (_, 0) => []
+    (chain, length) => [[(chain, length - 1)]]
+  }
+}
+
+fn value_within(
+  limits: Limits,
+  take moves_of: fn(Piece) -> List<List<Piece>>,
+  piece: Piece,
+) -> Value {
+  tasks.isolated(limits: limits, () => {
+    var solver = Solver<Piece>.new(moves_of)
+    solver.value(piece)
+  })
+}
+
+fn main() {
+  // This needs about 3 MB. Holding every piece's moves takes 200 MB.
+  if value_within(Limits { memory: 8 << 20 }, wide_chain, (1, 5001)) != 1 {
+    panic("wrong answer for the wide chain")
+  }
+
+  // This takes under a second. Listing the fan's moves again for each chain takes minutes.
+  if value_within(Limits { cpu: :total(10s) }, fan_of_chains, (0, 1_000_000)) != 1 {
+    panic("wrong answer for the fan of chains")
+  }
+}
