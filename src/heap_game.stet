@@ -1,5 +1,6 @@
 // The rules of heap games with limited takes, which are known as finite octal games.
 
+import ./heap_moves { allows, is_legal }
 import ./heap_values
 import ./pattern { Pattern }
 import ./sequence
@@ -71,13 +72,33 @@ pub fn HeapGame.octal(code: Str) -> HeapGame fails InvalidRules {
 // The heaps that each move leaves, starting with the smallest take. No heap in it is empty, and a
 // split is listed once, with its smaller heap first.
 pub fn HeapGame.moves(self, heap: HeapSize) -> List<List<HeapSize>> {
+  claim heap_moves.are_the_moves(@rules, heap, result)
+
   var moves = List<List<HeapSize>>()
-  for rule in @rules {
+  for at, rule in @rules {
+    invariant every leaves in moves { is_legal(@rules, heap, leaves) }
+    invariant every leaves: List<HeapSize> {
+      every i in 0..at {
+        if allows(@rules[i], heap, leaves) { moves.has(leaves) }
+      }
+    }
+
     rest = heap - rule.count
     if rule.may_leave_none and rest == 0 { moves.push([]) }
     if rule.may_leave_one and rest > 0 { moves.push([rest]) }
     if rule.may_leave_two {
-      for smaller in 1..rest / 2 + 1 { moves.push([smaller, rest - smaller]) }
+      spec before = moves
+      for smaller in 1..rest / 2 + 1 {
+        invariant every leaves in moves { is_legal(@rules, heap, leaves) }
+        invariant every leaves in before { moves.has(leaves) }
+        invariant every leaves: List<HeapSize> {
+          if leaves.size == 2 and allows(rule, heap, leaves) and leaves[0] < smaller {
+            moves.has(leaves)
+          }
+        }
+
+        moves.push([smaller, rest - smaller])
+      }
     }
   }
 
