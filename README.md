@@ -70,6 +70,7 @@ These hold for calls that return or fail.
 - A position from which a piece can come back never gets an answer, and the cycle in a refusal is a real one.
 - A heap game's `moves` are all those that its rules allow, and no others.
 - A heap game's `values` are right for its rules, and so is a pattern's `value` for every heap, however large.
+- A heap game's solver plays by those moves, and gives each heap the same value as `values` and the pattern do.
 
 The solver's proofs are checked for games on Int pieces with any finite table of moves (proved.stet), for heap games, and for the demo's Cram. To have them checked for your own game, put a claim on a function of yours that calls the solver.
 

@@ -106,7 +106,15 @@ pub fn HeapGame.moves(self, heap: HeapSize) -> List<List<HeapSize>> {
 }
 
 // A solver whose pieces are this game's heaps.
-pub fn HeapGame.solver(self) -> Solver<HeapSize> { Solver<HeapSize>.new(HeapGame.moves(self, _)) }
+pub fn HeapGame.solver(self) -> Solver<HeapSize> {
+  claim @is_played_by(result)
+
+  Solver<HeapSize>.new(HeapGame.moves(self, _))
+}
+
+internal spec fn HeapGame.is_played_by(self, solver: Solver<HeapSize>) -> Bool {
+  every heap: HeapSize { solver.moves_of(heap) == @moves(heap) }
+}
 
 // The values of the heaps of 0 to `count - 1` counters.
 pub fn HeapGame.values(self, count: Size) -> List<Value> {

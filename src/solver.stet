@@ -8,11 +8,13 @@ import ./visit { Visit, finishing_solves, stays_right }
 
 // Solves one game. Keep it between questions, since it remembers every value that it has found.
 pub type Solver<Piece: Key + Copy + Owned> {
-  moves_of: fn(Piece) -> List<List<Piece>>,
-  known: Map<Piece, Value>,
+  internal readonly moves_of: fn(Piece) -> List<List<Piece>>,
+  internal readonly known: Map<Piece, Value>,
 }
   // Every value that it remembers is right, and no piece that has one can come back.
   claim every piece, _ in @known { is_solved(@known, piece, @moves_of(piece)) }
+  // It goes on playing the game that it was given.
+  claim every method { identical(@moves_of, old @moves_of) }
 
 // The first player is the one whose turn it is.
 pub type Player = first | second
@@ -48,6 +50,8 @@ Repeats<Piece> is Shown {
 // `moves_of` lists a piece's moves, each as the pieces that it leaves behind. It's a named
 // function, or one with some of its arguments given, as in `take_up_to(_, 3)`.
 pub fn Solver.new(take moves_of: fn(Piece) -> List<List<Piece>>) -> Solver<Piece> {
+  claim identical(result.moves_of, moves_of)
+
   Solver { moves_of, known: Map() }
 }
 
