@@ -6,6 +6,7 @@ import ./pattern { Pattern }
 import ./sequence
 import ./solver { Solver }
 import ./values { Value }
+import ./written_rules { digit_for, is_octal_code, stands_for }
 
 // The number of counters in a heap.
 pub type HeapSize = Int where it >= 0
@@ -48,24 +49,45 @@ InvalidRules is Shown {
 
 // The game in which a move takes one of these counts from a heap. They may be in any order.
 pub fn HeapGame.subtraction(counts: [Int]) -> HeapGame fails InvalidRules {
+  claim succeeds == every count in counts { count > 0 }
+  claim if succeeds { written_rules.are_subtraction(result.rules, counts) }
+
   var distinct = counts.sorted()
   distinct.dedup()
-  HeapGame { rules: distinct.map(count => Rule.new(count, digit: 3)) }
+  rules = distinct.map(count => Rule.new(count, digit: 3))
+  proof written_rules.one_rule_per_count(rules, counts)
+  HeapGame { rules }
 }
 
 // The game with this octal code, such as "0.77" or ".77" for Kayles. The nth digit after the point
 // is about taking n counters. It's the sum of 1 if that may leave no heap, 2 if it may leave one,
 // and 4 if it may leave two. A 4 before the point lets a move split a heap and take nothing.
 pub fn HeapGame.octal(code: Str) -> HeapGame fails InvalidRules {
+  claim succeeds == (is_octal_code(code) and digit_for(code, 0) is 0 | 4)
+  claim if succeeds { written_rules.are_octal(result.rules, code) }
+
   (whole, some(fraction)) = code.cut('.') else fail :not_an_octal_code
   if whole.size > 1 or fraction.is_empty() { fail :not_an_octal_code }
 
+  digits = whole.pad_start(1, '0') + fraction
+  prove whole.size == written_rules.point_in(code)
+  prove digits.size == fraction.size + 1
+  prove every count, byte in digits.bytes { byte - '0' == digit_for(code, count) }
+
   var rules = List<Rule>()
-  for count, byte in (whole.pad_start(1, '0') + fraction).bytes {
+  for count, byte in digits.bytes {
+    invariant every i in 0..count { 0 <= digit_for(code, i) <= 7 }
+    invariant count == 0 or digit_for(code, 0) is 0 | 4
+    invariant every rule in rules { stands_for(rule, digit_for(code, rule.count)) }
+    invariant every i in 0..count {
+      digit_for(code, i) == 0 or any rule in rules { rule.count == i }
+    }
+
     digit = byte.to_digit(8) else fail :not_an_octal_code
     if digit != 0 { rules.push(Rule.new(count, digit)) }
   }
 
+  proof written_rules.one_rule_per_digit(rules, code)
   HeapGame { rules }
 }
 

@@ -15,6 +15,14 @@ test "each bit of an octal digit allows one kind of move" {
   expect "{game.moves(7)}" == "[[5], [1, 3], [2, 2]]"
 }
 
+test "a digit counts however far along the code it is" {
+  count = each(1, 6, 9, 70, 1000)
+  game = HeapGame.octal("0.{"0".repeat(count - 1)}7")
+  expect game.moves(count - 1).is_empty()
+  expect "{game.moves(count)}" == "[[]]"
+  expect "{game.moves(count + 4)}" == "[[4], [1, 3], [2, 2]]"
+}
+
 expect "{HeapGame.octal("4.0").moves(4)}" == "[[1, 3], [2, 2]]"
 expect HeapGame.octal(".77").moves(6) == HeapGame.octal("0.7700").moves(6)
 expect HeapGame.subtraction([]).moves(5).is_empty()
