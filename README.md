@@ -69,7 +69,7 @@ These hold for calls that return or fail.
 - The second player is named exactly when the combined value is zero, which is exactly when there's no winning move.
 - A position from which a piece can come back never gets an answer, and the cycle in a refusal is a real one.
 - A heap game's rules allow exactly the moves that your counts or your octal code describe, however many there are. They're refused only if they're malformed, have a negative count or allow a pass.
-- A heap game's `moves` are all those that its rules allow, and no others.
+- A heap game's `moves` are all those that its rules allow, and no others. Each comes once, starting with the smallest take.
 - A heap game's `values` are right for its rules, and so is a pattern's `value` for every heap, however large.
 - A heap game's solver plays by those moves, and gives each heap the same value as `values` and the pattern do.
 
@@ -79,7 +79,7 @@ The solver's proofs are checked for games on Int pieces with any finite table of
 - That the search ends, and that a refusal's cycle can be reached from the position.
 - That a long search stays cheap, by solving a deep game under a limit on memory and a wide one under a limit on time (test/search_cost.stet).
 - That leaving zero really wins, by comparing with games played out in full, and that winning moves come once each and in order.
-- Which reason is given when a heap game's rules are refused, and that its moves come once each and in order.
+- Which reason is given when a heap game's rules are refused.
 - That a pattern is found when there are enough terms, with the shortest period and the earliest start, and its `cycle` and `terms_checked`. Well-known games are compared with their published patterns.
 
 Indexes and arithmetic that the compiler hasn't proved safe are checked at run time.

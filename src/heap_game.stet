@@ -1,6 +1,6 @@
 // The rules of heap games with limited takes, which are known as finite octal games.
 
-import ./heap_moves { allows, is_legal }
+import ./heap_moves { allows, are_in_order, comes_before, is_legal }
 import ./heap_values
 import ./pattern { Pattern }
 import ./sequence
@@ -33,6 +33,10 @@ fn Rule.new(count: Int, digit: Int) -> Rule fails InvalidRules {
 
 // A game in which a move takes counters from one heap, and may split the rest in two.
 pub type HeapGame { internal readonly rules: List<Rule> }
+  // They're in order of their counts, and no count has two.
+  claim every later in 0..@rules.size {
+    every earlier in 0..later { @rules[earlier].count < @rules[later].count }
+  }
 
 // Why a heap game's rules were refused.
 pub type InvalidRules = allows_a_pass | negative_take(Int) | not_an_octal_code
@@ -77,6 +81,11 @@ pub fn HeapGame.octal(code: Str) -> HeapGame fails InvalidRules {
   var rules = List<Rule>()
   for count, byte in digits.bytes {
     invariant every i in 0..count { 0 <= digit_for(code, i) <= 7 }
+    invariant every rule in rules { rule.count < count }
+    invariant every later in 0..rules.size {
+      every earlier in 0..later { rules[earlier].count < rules[later].count }
+    }
+
     invariant count == 0 or digit_for(code, 0) is 0 | 4
     invariant every rule in rules { stands_for(rule, digit_for(code, rule.count)) }
     invariant every i in 0..count {
@@ -95,9 +104,12 @@ pub fn HeapGame.octal(code: Str) -> HeapGame fails InvalidRules {
 // split is listed once, with its smaller heap first.
 pub fn HeapGame.moves(self, heap: HeapSize) -> List<List<HeapSize>> {
   claim heap_moves.are_the_moves(@rules, heap, result)
+  claim are_in_order(result)
 
   var moves = List<List<HeapSize>>()
   for at, rule in @rules {
+    invariant are_in_order(moves)
+    invariant every leaves in moves { at > 0 and leaves.sum() >= heap - @rules[at - 1].count }
     invariant every leaves in moves { is_legal(@rules, heap, leaves) }
     invariant every leaves: List<HeapSize> {
       every i in 0..at {
@@ -112,6 +124,13 @@ pub fn HeapGame.moves(self, heap: HeapSize) -> List<List<HeapSize>> {
       spec before = moves
       for smaller in 1..rest / 2 + 1 {
         invariant every leaves in moves { is_legal(@rules, heap, leaves) }
+        invariant are_in_order(moves)
+        invariant every leaves in moves {
+          leaves.sum() > rest
+            or (leaves.sum() == rest
+              and (leaves.size < 2 or (leaves.size == 2 and leaves[0] < smaller)))
+        }
+
         invariant every leaves in before { moves.has(leaves) }
         invariant every leaves: List<HeapSize> {
           if leaves.size == 2 and allows(rule, heap, leaves) and leaves[0] < smaller {

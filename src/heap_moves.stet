@@ -24,3 +24,17 @@ internal spec fn allows(rule: Rule, heap: Int, leaves: [HeapSize]) -> Bool {
     else => false
   }
 }
+
+// It's a strict order, so no move is listed twice.
+internal spec fn are_in_order(moves: [List<HeapSize>]) -> Bool {
+  every later in 0..moves.size {
+    every earlier in 0..later { comes_before(moves[earlier], moves[later]) }
+  }
+}
+
+// The smaller take comes first, then the move that leaves fewer heaps, then the less even split.
+internal spec fn comes_before(a: [HeapSize], b: [HeapSize]) -> Bool {
+  if a.sum() != b.sum() { return a.sum() > b.sum() }
+  if a.size != b.size { return a.size < b.size }
+  a.size == 2 and a[0] < b[0]
+}
