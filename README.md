@@ -65,7 +65,7 @@ By Guy and Smith's theorem, a pattern needs `max(start, 1) + period` terms, or t
 ## What's proved
 These hold for calls that return or fail.
 - Each value that a solver gives or remembers is the smallest that none of the piece's moves leaves.
-- Every move reported as winning is one of the game's moves, and leaves a combined value of zero. No move that does so is left out.
+- Every move reported as winning is one of the game's moves, and leaves a combined value of zero. No move that does so is left out. They come once each, in the order of the pieces and then of their moves.
 - The second player is named exactly when the combined value is zero, which is exactly when there's no winning move.
 - A position from which a piece can come back never gets an answer, and the cycle in a refusal is a real one.
 - A heap game's rules allow exactly the moves that your counts or your octal code describe, however many there are. They're refused only if they're malformed, have a negative count or allow a pass.
@@ -78,7 +78,7 @@ The solver's proofs are checked for games on Int pieces with any finite table of
 ## What's only tested
 - That the search ends, and that a refusal's cycle can be reached from the position.
 - That a long search stays cheap, by solving a deep game under a limit on memory and a wide one under a limit on time (test/search_cost.stet).
-- That leaving zero really wins, by comparing with games played out in full, and that winning moves come once each and in order.
+- That leaving zero really wins, by comparing with games played out in full.
 - Which reason is given when a heap game's rules are refused.
 - That a pattern is found when there are enough terms, with the shortest period and the earliest start, and its `cycle` and `terms_checked`. Well-known games are compared with their published patterns.
 

@@ -113,6 +113,9 @@ pub fn Solver.winning_moves(edit self, pieces: [Piece]) -> List<Move<Piece>> fai
     }
   }
 
+  // Each comes once, and in order.
+  claim if succeeds { are_in_order(result) }
+
   // A losing position has no such move, and any other has one.
   claim if succeeds { result.is_empty() == is_zero(@known, pieces) }
   claim if fails Repeats { cycle } { solved.is_cycle(@moves_of, cycle) }
@@ -142,6 +145,7 @@ pub fn Solver.winning_moves(edit self, pieces: [Piece]) -> List<Move<Piece>> fai
         and is_zero(@known, replaced(pieces, move.at, move.leaves))
     }
 
+    invariant are_in_order(found) and every move in found { move.at < at }
     invariant every i in 0..at {
       every j, left in @moves_of(pieces[i]) {
         if total(@known, left) == combined ^ @known[pieces[i]] { lists(found, i, j) }
@@ -151,6 +155,8 @@ pub fn Solver.winning_moves(edit self, pieces: [Piece]) -> List<Move<Piece>> fai
     // A move wins if what it leaves cancels the other pieces.
     others = combined ^ @known[piece]
     for choice, leaves in @moves_of(piece) {
+      invariant are_in_order(found)
+        and every move in found { (move.at, move.choice) < (at, choice) }
       invariant every i in 0..=at {
         every j, left in @moves_of(pieces[i]) {
           if (i < at or j < choice) and total(@known, left) == combined ^ @known[pieces[i]] {
@@ -168,6 +174,12 @@ pub fn Solver.winning_moves(edit self, pieces: [Piece]) -> List<Move<Piece>> fai
 
 spec fn lists<Piece: Copy>(moves: [Move<Piece>], at: Int, choice: Int) -> Bool {
   any move in moves { move.at == at and move.choice == choice }
+}
+
+spec fn are_in_order<Piece: Copy>(moves: [Move<Piece>]) -> Bool {
+  every later, b in moves {
+    every a in moves[..later] { (a.at, a.choice) < (b.at, b.choice) }
+  }
 }
 
 fn combine<Piece: Key + Copy>(known: Map<Piece, Value>, pieces: [Piece]) -> Value {
