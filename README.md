@@ -67,7 +67,7 @@ These hold for calls that return or fail.
 - Each value that a solver gives or remembers is the smallest that none of the piece's moves leaves.
 - Every move reported as winning is one of the game's moves, and leaves a combined value of zero. No move that does so is left out. They come once each, in the order of the pieces and then of their moves.
 - The second player is named exactly when the combined value is zero, which is exactly when there's no winning move.
-- A position from which a piece can come back never gets an answer, and the cycle in a refusal is a real one.
+- A position from which a piece can come back never gets an answer, and the cycle in a refusal is a real one that play can reach from the position.
 - A heap game's rules allow exactly the moves that your counts or your octal code describe, however many there are. They're refused only if they're malformed, have a negative count or allow a pass.
 - A heap game's `moves` are all those that its rules allow, and no others. Each comes once, starting with the smallest take.
 - A heap game's `values` are right for its rules, and so is a pattern's `value` for every heap, however large.
@@ -76,7 +76,7 @@ These hold for calls that return or fail.
 The solver's proofs are checked for games on Int pieces with any finite table of moves (proved.stet), for heap games, and for the demo's Cram. To have them checked for your own game, put a claim on a function of yours that calls the solver.
 
 ## What's only tested
-- That the search ends, and that a refusal's cycle can be reached from the position.
+- That the search ends.
 - That a long search stays cheap, by solving a deep game under a limit on memory and a wide one under a limit on time (test/search_cost.stet).
 - That leaving zero really wins, by comparing with games played out in full.
 - Which reason is given when a heap game's rules are refused.

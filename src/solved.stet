@@ -54,16 +54,6 @@ pub spec fn can_leave<Piece: Key + Copy>(
   any leaves in moves { total(known, leaves) == value }
 }
 
-// Each piece has a move that leaves the next, and the last has one that leaves the first.
-pub spec fn is_cycle<Piece: Key + Copy>(
-  moves_of: fn(Piece) -> List<List<Piece>>,
-  cycle: [Piece],
-) -> Bool {
-  cycle.size > 0
-    and leads_to(moves_of(cycle[cycle.size - 1]), cycle[0])
-    and every i in 1..cycle.size { leads_to(moves_of(cycle[i - 1]), cycle[i]) }
-}
-
 pub spec fn leads_to<Piece: Key + Copy>(moves: [List<Piece>], next: Piece) -> Bool {
   any leaves in moves { leaves.has(next) }
 }

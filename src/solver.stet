@@ -1,5 +1,6 @@
 // Works out the values of a game's pieces, remembers them, and plays by them.
 
+import ./routes { leads_to_cycle }
 import ./solved {
   has_all, is_solved, is_zero, replaced, only_grew, stays_solved, total, total_is_kept,
 }
@@ -58,7 +59,7 @@ pub fn Solver.new(take moves_of: fn(Piece) -> List<List<Piece>>) -> Solver<Piece
 // A piece's Sprague-Grundy number: the smallest combined value that none of its moves leaves.
 pub fn Solver.value(edit self, piece: Piece) -> Value fails Repeats<Piece> {
   claim only_grew(old @known, @known)
-  claim if fails Repeats { cycle } { solved.is_cycle(@moves_of, cycle) }
+  claim if fails Repeats { cycle } { leads_to_cycle(@moves_of, piece, cycle) }
   claim if succeeds { @known.get(piece) == result }
 
   if not @known.has(piece) { @explore(piece) }
@@ -68,7 +69,10 @@ pub fn Solver.value(edit self, piece: Piece) -> Value fails Repeats<Piece> {
 // The value of a whole position, which is the exclusive or of its pieces' values.
 pub fn Solver.combined_value(edit self, pieces: [Piece]) -> Value fails Repeats<Piece> {
   claim only_grew(old @known, @known)
-  claim if fails Repeats { cycle } { solved.is_cycle(@moves_of, cycle) }
+  claim if fails Repeats { cycle } {
+    any piece in pieces { leads_to_cycle(@moves_of, piece, cycle) }
+  }
+
   claim if succeeds { has_all(@known, pieces) and result == total(@known, pieces) }
 
   var combined: Value = 0
@@ -87,7 +91,9 @@ pub fn Solver.winner(edit self, pieces: [Piece]) -> Player fails Repeats<Piece> 
     has_all(@known, pieces) and (result == :second) == (total(@known, pieces) == 0)
   }
 
-  claim if fails Repeats { cycle } { solved.is_cycle(@moves_of, cycle) }
+  claim if fails Repeats { cycle } {
+    any piece in pieces { leads_to_cycle(@moves_of, piece, cycle) }
+  }
 
   if @combined_value(pieces) == 0 { :second } else { :first }
 }
@@ -118,7 +124,9 @@ pub fn Solver.winning_moves(edit self, pieces: [Piece]) -> List<Move<Piece>> fai
 
   // A losing position has no such move, and any other has one.
   claim if succeeds { result.is_empty() == is_zero(@known, pieces) }
-  claim if fails Repeats { cycle } { solved.is_cycle(@moves_of, cycle) }
+  claim if fails Repeats { cycle } {
+    any piece in pieces { leads_to_cycle(@moves_of, piece, cycle) }
+  }
 
   combined = @combined_value(pieces)
   prove every at, piece in pieces {
@@ -195,7 +203,7 @@ fn combine<Piece: Key + Copy>(known: Map<Piece, Value>, pieces: [Piece]) -> Valu
 fn Solver.explore(edit self, start: Piece) fails Repeats<Piece> {
   proved require not @known.has(start)
   claim only_grew(old @known, @known)
-  claim if fails Repeats { cycle } { solved.is_cycle(@moves_of, cycle) }
+  claim if fails Repeats { cycle } { leads_to_cycle(@moves_of, start, cycle) }
   claim if succeeds { @known.has(start) }
 
   // The pieces that are waiting for a value, in order. Each is left by a move of the one before.
@@ -221,7 +229,11 @@ fn Solver.explore(edit self, start: Piece) fails Repeats<Piece> {
     }
 
     if visit.advance(@known) is some(next) {
-      if path.position(next) is some(at) { fail Repeats { cycle: path.keys()[at..] } }
+      if path.position(next) is some(at) {
+        proof routes.closes_a_cycle(@moves_of, path.keys(), at)
+        fail Repeats { cycle: path.keys()[at..] }
+      }
+
       if last >= recent_visits { forget(edit path.value_at(last - recent_visits)) }
       path[next] = Visit { moves: @moves_of(next) }
     } else {
