@@ -67,6 +67,7 @@ These hold for calls that return or fail.
 - Each value that a solver gives or remembers is the smallest that none of the piece's moves leaves.
 - Every move reported as winning is one of the game's moves, and leaves a combined value of zero. No move that does so is left out. They come once each, in the order of the pieces and then of their moves.
 - The second player is named exactly when the combined value is zero, which is exactly when there's no winning move.
+- Those answers are true of the game itself: the player who is named can force a win in a finite number of moves, the other can't, and a move is reported exactly when whoever makes it can then force a win. That's the Sprague-Grundy theorem, which src/perfect_play.stet proves.
 - A position from which a piece can come back never gets an answer, and the cycle in a refusal is a real one that play can reach from the position.
 - A heap game's rules allow exactly the moves that your counts or your octal code describe, however many there are. They're refused only if they're malformed, have a negative count or allow a pass.
 - A heap game's `moves` are all those that its rules allow, and no others. Each comes once, starting with the smallest take.
@@ -78,7 +79,6 @@ The solver's proofs are checked for games on Int pieces with any finite table of
 ## What's only tested
 - That the search ends.
 - That a long search stays cheap, by solving a deep game under a limit on memory and a wide one under a limit on time (test/search_cost.stet).
-- That leaving zero really wins, by comparing with games played out in full.
 - Which reason is given when a heap game's rules are refused.
 - That a pattern is found when there are enough terms, with the shortest period and the earliest start, and its `cycle` and `terms_checked`. Well-known games are compared with their published patterns.
 

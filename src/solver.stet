@@ -1,5 +1,6 @@
 // Works out the values of a game's pieces, remembers them, and plays by them.
 
+import ./perfect_play { can_win }
 import ./routes { leads_to_cycle }
 import ./solved {
   has_all, is_solved, is_zero, replaced, only_grew, stays_solved, total, total_is_kept,
@@ -87,6 +88,11 @@ pub fn Solver.combined_value(edit self, pieces: [Piece]) -> Value fails Repeats<
 
 // Who wins with perfect play.
 pub fn Solver.winner(edit self, pieces: [Piece]) -> Player fails Repeats<Piece> {
+  // The player that it names can force a win, and the other can't.
+  claim if succeeds {
+    every player: Player { can_win(@moves_of, pieces, player) == (player == result) }
+  }
+
   claim if succeeds {
     has_all(@known, pieces) and (result == :second) == (total(@known, pieces) == 0)
   }
@@ -95,7 +101,9 @@ pub fn Solver.winner(edit self, pieces: [Piece]) -> Player fails Repeats<Piece> 
     any piece in pieces { leads_to_cycle(@moves_of, piece, cycle) }
   }
 
-  if @combined_value(pieces) == 0 { :second } else { :first }
+  combined = @combined_value(pieces)
+  proof perfect_play.zero_decides(@moves_of, @known, pieces)
+  if combined == 0 { :second } else { :first }
 }
 
 // Every move that wins, in the order of the pieces and then of their moves. It's empty if the
@@ -119,6 +127,15 @@ pub fn Solver.winning_moves(edit self, pieces: [Piece]) -> List<Move<Piece>> fai
     }
   }
 
+  // A move is listed exactly when whoever makes it can then force a win.
+  claim if succeeds {
+    every at, piece in pieces {
+      every choice, leaves in @moves_of(piece) {
+        lists(result, at, choice) == can_win(@moves_of, replaced(pieces, at, leaves), :second)
+      }
+    }
+  }
+
   // Each comes once, and in order.
   claim if succeeds { are_in_order(result) }
 
@@ -134,9 +151,12 @@ pub fn Solver.winning_moves(edit self, pieces: [Piece]) -> List<Move<Piece>> fai
       has_all(@known, replaced(pieces, at, leaves))
         and (total(@known, replaced(pieces, at, leaves)) == 0)
           == (total(@known, leaves) == combined ^ @known[piece])
+        and (total(@known, replaced(pieces, at, leaves)) == 0)
+          == can_win(@moves_of, replaced(pieces, at, leaves), :second)
     }
   } by {
     solved.total_after_move(@known, pieces, at, leaves)
+    perfect_play.zero_decides(@moves_of, @known, replaced(pieces, at, leaves))
   }
 
   var found = List<Move<Piece>>()
