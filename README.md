@@ -72,7 +72,7 @@ These hold for calls that return or fail.
 - A heap game's rules allow exactly the moves that your counts or your octal code describe, however many there are. They're refused only if they're malformed, have a negative count or allow a pass.
 - A heap game's `moves` are all those that its rules allow, and no others. Each comes once, starting with the smallest take.
 - A heap game's `values` are right for its rules, and so is a pattern's `value` for every heap, however large.
-- A heap game's solver plays by those moves, and gives each heap the same value as `values` and the pattern do.
+- A heap game's solver plays by those moves, never refuses a heap, and gives each heap the same value as `values` and the pattern do.
 
 The solver's proofs are checked for games on Int pieces with any finite table of moves (proved.stet), for heap games, and for the demo's Cram. To have them checked for your own game, put a claim on a function of yours that calls the solver.
 

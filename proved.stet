@@ -14,12 +14,13 @@ pub fn solve(rules: Map<Int, List<List<Int>>>, pieces: [Int]) -> (Player, List<M
   (solver.winner(pieces), solver.winning_moves(pieces))
 }
 
-// A heap game's solver gives each heap the value that `values` lists.
+// A heap game's solver never refuses a heap, and gives it the value that `values` lists.
 pub fn solver_matches_values(game: HeapGame, count: Size, heap: HeapSize) -> Bool {
   proved require heap < count and agreement.can_list_moves(game, heap)
-  claim if succeeds { result }
+  claim succeeds and result
 
   var solver = game.solver()
+  proof agreement.no_heap_repeats(game, solver, heap)
   value = solver.value(heap)
   values = game.values(count)
   proof agreement.solver_matches_values(game, solver, values, heap)
@@ -29,10 +30,11 @@ pub fn solver_matches_values(game: HeapGame, count: Size, heap: HeapSize) -> Boo
 // A pattern gives every heap the value that the game's solver does.
 pub fn solver_matches_pattern(game: HeapGame, max_terms: Size, heap: HeapSize) -> Bool {
   proved require agreement.can_list_moves(game, heap)
-  claim if succeeds { result }
+  claim succeeds and result
 
   pattern = game.pattern(max_terms) else return true
   var solver = game.solver()
+  proof agreement.no_heap_repeats(game, solver, heap)
   value = solver.value(heap)
   proof agreement.solver_matches_pattern(game, solver, pattern, heap)
   value == pattern.value(heap)

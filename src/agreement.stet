@@ -5,6 +5,7 @@ import ./heap_game { HeapGame, HeapSize, Rule }
 import ./heap_moves { allows, are_the_moves }
 import ./heap_values { is_right, rule_can_leave }
 import ./pattern { Pattern }
+import ./routes
 import ./solved { has_all, is_solved, total }
 import ./solver { Solver }
 import ./values { Value }
@@ -138,4 +139,14 @@ proof fn is_listed(
 ) {
   require are_the_moves(rules, heap, moves), rules.has(rule), allows(rule, heap, leaves)
   claim moves.has(leaves) and solved.can_leave(known, moves, total(known, leaves))
+}
+
+// Every move leaves smaller heaps.
+pub proof fn no_heap_repeats(game: HeapGame, solver: Solver<HeapSize>, heap: HeapSize) {
+  require game.is_played_by(solver), can_list_moves(game, heap)
+  claim every cycle: List<HeapSize> { not routes.leads_to_cycle(solver.moves_of, heap, cycle) }
+
+  prove every n in 0..=heap { are_the_moves(game.rules, n, solver.moves_of(n)) }
+
+  routes.falling_never_repeats(solver.moves_of, n => if n <= heap { n } else { -1 }, heap)
 }

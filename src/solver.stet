@@ -1,7 +1,7 @@
 // Works out the values of a game's pieces, remembers them, and plays by them.
 
 import ./perfect_play { can_win }
-import ./routes { leads_to_cycle }
+import ./routes { leads_to_cycle, never_repeats }
 import ./solved {
   has_all, is_solved, is_zero, replaced, only_grew, stays_solved, total, total_is_kept,
 }
@@ -61,9 +61,11 @@ pub fn Solver.new(take moves_of: fn(Piece) -> List<List<Piece>>) -> Solver<Piece
 pub fn Solver.value(edit self, piece: Piece) -> Value fails Repeats<Piece> {
   claim only_grew(old @known, @known)
   claim if fails Repeats { cycle } { leads_to_cycle(@moves_of, piece, cycle) }
+  claim if succeeds { never_repeats(@moves_of, piece) }
   claim if succeeds { @known.get(piece) == result }
 
   if not @known.has(piece) { @explore(piece) }
+  proof routes.solved_never_repeats(@moves_of, @known, piece)
   @known[piece]
 }
 
@@ -72,6 +74,10 @@ pub fn Solver.combined_value(edit self, pieces: [Piece]) -> Value fails Repeats<
   claim only_grew(old @known, @known)
   claim if fails Repeats { cycle } {
     any piece in pieces { leads_to_cycle(@moves_of, piece, cycle) }
+  }
+
+  claim if succeeds {
+    every piece in pieces { never_repeats(@moves_of, piece) }
   }
 
   claim if succeeds { has_all(@known, pieces) and result == total(@known, pieces) }
@@ -99,6 +105,10 @@ pub fn Solver.winner(edit self, pieces: [Piece]) -> Player fails Repeats<Piece> 
 
   claim if fails Repeats { cycle } {
     any piece in pieces { leads_to_cycle(@moves_of, piece, cycle) }
+  }
+
+  claim if succeeds {
+    every piece in pieces { never_repeats(@moves_of, piece) }
   }
 
   combined = @combined_value(pieces)
@@ -143,6 +153,10 @@ pub fn Solver.winning_moves(edit self, pieces: [Piece]) -> List<Move<Piece>> fai
   claim if succeeds { result.is_empty() == is_zero(@known, pieces) }
   claim if fails Repeats { cycle } {
     any piece in pieces { leads_to_cycle(@moves_of, piece, cycle) }
+  }
+
+  claim if succeeds {
+    every piece in pieces { never_repeats(@moves_of, piece) }
   }
 
   combined = @combined_value(pieces)
