@@ -72,6 +72,7 @@ These hold for calls that return or fail.
 - A heap game's rules allow exactly the moves that your counts or your octal code describe, however many there are. They're refused only if they're malformed, have a negative count or allow a pass.
 - A heap game's `moves` are all those that its rules allow, and no others. Each comes once, starting with the smallest take.
 - A heap game's `values` are right for its rules, and so is a pattern's `value` for every heap, however large.
+- From a pattern's `start` on, those values go round its `cycle`, which is `period` long. Its `terms_checked` is never more than you allowed.
 - A heap game's solver plays by those moves, never refuses a heap, and gives each heap the same value as `values` and the pattern do.
 
 The solver's proofs are checked for games on Int pieces with any finite table of moves (proved.stet), for heap games, and for the demo's Cram. To have them checked for your own game, put a claim on a function of yours that calls the solver.
@@ -80,6 +81,6 @@ The solver's proofs are checked for games on Int pieces with any finite table of
 - That the search ends.
 - That a long search stays cheap, by solving a deep game under a limit on memory and a wide one under a limit on time (test/search_cost.stet).
 - Which reason is given when a heap game's rules are refused.
-- That a pattern is found when there are enough terms, with the shortest period and the earliest start, and its `cycle` and `terms_checked`. Well-known games are compared with their published patterns.
+- That a pattern is found when there are enough terms, with the shortest period and the earliest start, and the exact `terms_checked`. Well-known games are compared with their published patterns.
 
 Indexes and arithmetic that the compiler hasn't proved safe are checked at run time.

@@ -171,6 +171,7 @@ pub fn HeapGame.values(self, count: Size) -> List<Value> {
 // after it has enough, and if heaps can split, its time grows with the square of the terms.
 pub fn HeapGame.pattern(self, max_terms: Size) -> Pattern? {
   claim if result is some(found) { found.is_right_for(@rules) }
+  claim if result is some(found) { found.terms_checked() <= max_terms }
 
   pattern.find(@rules, max_terms)
 }

@@ -24,7 +24,14 @@ pub fn Pattern.value(self, heap: HeapSize) -> Value {
 }
 
 // The values that repeat, beginning with that of a heap of `start` counters.
-pub fn Pattern.cycle(self) -> [Value] { @terms[@start..@start + @period] }
+pub fn Pattern.cycle(self) -> [Value] {
+  claim result.size == @period
+  claim every heap: HeapSize {
+    if heap >= @start { @value(heap) == result[(heap - @start) % @period] }
+  }
+
+  @terms[@start..@start + @period]
+}
 
 // How many heaps' values the guarantee rests on.
 pub fn Pattern.terms_checked(self) -> Size { @terms.size }
@@ -40,6 +47,7 @@ internal spec fn Pattern.is_right_for(self, rules: [Rule]) -> Bool {
 
 internal fn find(rules: [Rule], max_terms: Size) -> Pattern? {
   claim if result is some(pattern) { pattern.is_right_for(rules) }
+  claim if result is some(pattern) { pattern.terms_checked() <= max_terms }
 
   var terms = List<Value>()
   while terms.size < max_terms {
@@ -77,6 +85,7 @@ fn Reach.terms_needed(self, start: Size, period: Size) -> Size? {
 fn proven_pattern(rules: [Rule], terms: [Value]) -> Pattern? {
   proved require are_right(rules, terms)
   claim if result is some(pattern) { pattern.is_right_for(rules) }
+  claim if result is some(pattern) { pattern.terms_checked() <= terms.size }
 
   reach = reach_of(rules)
   matches = match_lengths(terms.reversed())
