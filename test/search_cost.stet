@@ -2,7 +2,7 @@
 // again too often. Neither changes an answer, so these games are solved under limits that only a
 // search which does both can meet.
 
-import grundy { Solver, Value }
+import grundy { Solver }
 import tasks { Limits }
 
 // A chain's number, and how many moves are left in it.
@@ -23,25 +23,26 @@ fn fan_of_chains(piece: Piece) -> List<List<Piece>> {
   }
 }
 
-fn value_within(
+fn count_winning_moves(
   limits: Limits,
   take moves_of: fn(Piece) -> List<List<Piece>>,
   piece: Piece,
-) -> Value {
+) -> Size {
   tasks.isolated(limits: limits, () => {
     var solver = Solver<Piece>.new(moves_of)
-    solver.value(piece)
+    solver.winning_moves([piece]).size
   })
 }
 
 fn main() {
   // This needs about 3 MB. Holding every piece's moves takes 200 MB.
-  if value_within(Limits { memory: 8 << 20 }, wide_chain, (1, 5001)) != 1 {
+  if count_winning_moves(Limits { memory: 8 << 20 }, wide_chain, (1, 5001)) != 1000 {
     panic("wrong answer for the wide chain")
   }
 
   // This takes under a second. Listing the fan's moves again for each chain takes minutes.
-  if value_within(Limits { cpu: :total(10s) }, fan_of_chains, (0, 1_000_000)) != 1 {
+  moves = 1_000_000
+  if count_winning_moves(Limits { cpu: :total(10s) }, fan_of_chains, (0, moves)) != moves {
     panic("wrong answer for the fan of chains")
   }
 }
