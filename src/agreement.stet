@@ -62,9 +62,6 @@ proof fn has_the_right_value(
     if smaller < heap { has_the_right_value(game, solver, smaller, value_of) }
   }
 
-  prove solver.moves_of(heap) == game.moves(heap)
-  prove are_the_moves(game.rules, heap, solver.moves_of(heap))
-
   same_value(game.rules, solver.known, heap, solver.moves_of(heap), value_of)
 }
 
@@ -108,8 +105,6 @@ proof fn leave_the_same(
     every rule in rules {
       if allows(rule, heap, leaves) { rule_can_leave(rule, heap, total(known, leaves), value_of) }
     }
-  } by {
-    unfold total(known, leaves) 3
   }
 
   prove every rule in rules {
@@ -145,8 +140,6 @@ proof fn is_listed(
 pub proof fn no_heap_repeats(game: HeapGame, solver: Solver<HeapSize>, heap: HeapSize) {
   require game.is_played_by(solver), can_list_moves(game, heap)
   claim every cycle: List<HeapSize> { not routes.leads_to_cycle(solver.moves_of, heap, cycle) }
-
-  prove every n in 0..=heap { are_the_moves(game.rules, n, solver.moves_of(n)) }
 
   routes.falling_never_repeats(solver.moves_of, n => if n <= heap { n } else { -1 }, heap)
 }

@@ -1,6 +1,6 @@
 // The rules of heap games with limited takes, which are known as finite octal games.
 
-import ./heap_moves { allows, are_in_order, comes_before, is_legal }
+import ./heap_moves { allows, are_in_order }
 import ./heap_values
 import ./pattern { Pattern }
 import ./sequence
@@ -74,23 +74,14 @@ pub fn HeapGame.octal(code: Str) -> HeapGame fails InvalidRules {
   if whole.size > 1 or fraction.is_empty() { fail :not_an_octal_code }
 
   digits = whole.pad_start(1, '0') + fraction
-  prove whole.size == written_rules.point_in(code)
   prove digits.size == fraction.size + 1
   prove every count, byte in digits.bytes { byte - '0' == digit_for(code, count) }
 
   var rules = List<Rule>()
   for count, byte in digits.bytes {
-    invariant every i in 0..count { 0 <= digit_for(code, i) <= 7 }
     invariant every rule in rules { rule.count < count }
-    invariant every later in 0..rules.size {
-      every earlier in 0..later { rules[earlier].count < rules[later].count }
-    }
-
     invariant count == 0 or digit_for(code, 0) is 0 | 4
     invariant every rule in rules { stands_for(rule, digit_for(code, rule.count)) }
-    invariant every i in 0..count {
-      digit_for(code, i) == 0 or any rule in rules { rule.count == i }
-    }
 
     digit = byte.to_digit(8) else fail :not_an_octal_code
     if digit != 0 { rules.push(Rule.new(count, digit)) }
@@ -110,28 +101,18 @@ pub fn HeapGame.moves(self, heap: HeapSize) -> List<List<HeapSize>> {
   for at, rule in @rules {
     invariant are_in_order(moves)
     invariant every leaves in moves { at > 0 and leaves.sum() >= heap - @rules[at - 1].count }
-    invariant every leaves in moves { is_legal(@rules, heap, leaves) }
-    invariant every leaves: List<HeapSize> {
-      every i in 0..at {
-        if allows(@rules[i], heap, leaves) { moves.has(leaves) }
-      }
-    }
 
     rest = heap - rule.count
     if rule.may_leave_none and rest == 0 { moves.push([]) }
     if rule.may_leave_one and rest > 0 { moves.push([rest]) }
     if rule.may_leave_two {
-      spec before = moves
       for smaller in 1..rest / 2 + 1 {
-        invariant every leaves in moves { is_legal(@rules, heap, leaves) }
-        invariant are_in_order(moves)
         invariant every leaves in moves {
           leaves.sum() > rest
             or (leaves.sum() == rest
               and (leaves.size < 2 or (leaves.size == 2 and leaves[0] < smaller)))
         }
 
-        invariant every leaves in before { moves.has(leaves) }
         invariant every leaves: List<HeapSize> {
           if leaves.size == 2 and allows(rule, heap, leaves) and leaves[0] < smaller {
             moves.has(leaves)

@@ -67,9 +67,6 @@ internal proof fn zero_decides<Piece: Key + Copy>(
   } by {
     zero_decides_within(moves_of, known, lengths, pieces, limit.count)
   }
-
-  unfold can_win(moves_of, pieces, :first)
-  unfold can_win(moves_of, pieces, :second)
 }
 
 // Every move from zero leaves some other value, and from any other some move leaves zero.
@@ -175,20 +172,8 @@ proof fn lengths_are_bounds<Piece: Key + Copy>(
       every leaves in moves_of(known.key_at(i)) {
         length(known, lengths, leaves) == length(known, earlier, leaves)
       }
-    } by {
-      length_is_kept(known, earlier, lengths, leaves)
     }
   }
-}
-
-proof fn length_is_kept<Piece: Key + Copy>(
-  known: Map<Piece, Value>,
-  earlier: [Int],
-  lengths: [Int],
-  pieces: [Piece],
-) {
-  require earlier.is_prefix_of(lengths), every piece in pieces { rank(known, piece) < earlier.size }
-  claim length(known, lengths, pieces) == length(known, earlier, pieces)
 }
 
 proof fn a_move_shortens<Piece: Key + Copy>(

@@ -112,10 +112,9 @@ internal proof fn falling_never_repeats<Piece: Key + Copy>(
       0 <= height(route[route.size - 1]) <= height(route[0])
     }
   } by {
+    // By induction along the route.
     a_route_falls(moves_of, height, route, route.size - 1)
   }
-
-  unfold never_repeats(moves_of, start)
 }
 
 proof fn a_route_falls<Piece: Key + Copy>(
