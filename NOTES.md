@@ -15,6 +15,6 @@
 
 ## Other rules
 - Winning moves come in the order of the pieces, and then of each piece's moves. Equal pieces each get their own, and a move that a game lists twice is reported twice.
-- A heap game lists a split once, with the smaller heap first, and never leaves an empty heap.
+- A heap game lists its moves by the count taken, then by how many heaps they leave, and then from the least even split. It lists a split once, with the smaller heap first, and never leaves an empty heap.
 - A subtraction game's counts may be in any order, and one that's given twice counts once.
 - An octal code needs its point and a digit after it. The 0 before the point may be left out.

@@ -46,6 +46,8 @@ If play from the pieces that you ask about could bring a piece back, the call fa
 
 The solver visits every piece that play can reach, so make equal pieces compare as equal. Rules that make new pieces forever, such as a heap that can shrink below zero, can't be told from a long game, and run until memory is gone.
 
+In a long game, the search drops the moves of pieces that are far behind it, and lists them again when it gets back. It does that once for each piece, so it saves no memory in a game where every piece along the way first leads down a long side line.
+
 ## Heap games with limited takes
 | Call | What it gives |
 |-|-|
@@ -75,10 +77,14 @@ These hold for calls that return or fail.
 - From a pattern's `start` on, those values go round its `cycle`, which is `period` long. Its `terms_checked` is never more than you allowed.
 - A heap game's solver plays by those moves, never refuses a heap, and gives each heap the same value as `values` and the pattern do.
 
-The solver's proofs are checked for games on Int pieces with any finite table of moves (proved.stet), for heap games, and for the demo's Cram. To have them checked for your own game, put a claim on a function of yours that calls the solver.
+Where the proofs stop:
+- The solver's proofs are checked for games on Int pieces with any finite table of moves (proved.stet), for heap games, and for the demo's Cram. To have them checked for your own game, put a claim on a function of yours that calls the solver. They take your `moves_of` as the rules, right or wrong.
+- The last one in the list supposes that the moves of that heap, and of each smaller one, fit in a list.
+- None says that a call ends, or that it doesn't panic or run out of memory.
+- They'd all hold if `pattern` always returned none.
 
 ## What's only tested
-- That the search ends.
+- That the search ends. Generated games, some of them hundreds of moves long, are compared with a plain solver, and small ones with playing them out in full.
 - That a long search stays cheap, by solving a deep game under a limit on memory and a wide one under a limit on time (test/search_cost.stet).
 - Which reason is given when a heap game's rules are refused.
 - That a pattern is found when there are enough terms, with the shortest period and the earliest start, and the exact `terms_checked`. Well-known games are compared with their published patterns.
