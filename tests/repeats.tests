@@ -59,3 +59,14 @@ test "a piece is refused exactly when play can go on forever" (sketch: games.Ske
     expect not is_endless
   }
 }
+
+// Add a counter to a heap, or take one away.
+fn add_or_take(heap: Int) -> List<List<Int>> {
+  if heap > 100_000 { panic("the search would go on until memory is gone") }
+  if heap == 0 { [] } else { [[heap + 1], [heap - 1]] }
+}
+
+test "a game that can repeat is refused, though its first move always makes a new piece" {
+  var solver = Solver<Int>.new(add_or_take)
+  expect solver.value(3) fails Repeats { cycle: [a, b] } and (a - b).abs() == 1
+}
