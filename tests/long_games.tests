@@ -1,6 +1,7 @@
-// Generated games that are long enough for the search to forget a visit, and come back to it.
+// Generated games that are long enough for the search to forget a visit and come back to it, and
+// games that have no end.
 
-import grundy { Solver, Value }
+import grundy { Repeats, Solver, Value }
 import ./games
 
 type Rules = List<List<List<Int>>>
@@ -59,19 +60,22 @@ fn reachable(rules: Rules, start: Int) -> Set<Int> {
   seen
 }
 
+fn is_real_cycle(rules: Rules, position: [Int], cycle: [Int]) -> Bool {
+  for at, member in cycle {
+    if not rules[member].any(leaves => leaves.has(cycle[(at + 1) % cycle.size])) { return false }
+  }
+
+  position.any(piece => reachable(rules, piece).has(cycle[0]))
+}
+
 // Asks one solver about the first few pieces, from the last to the first.
 fn expect_plain_answers(rules: Rules, count: Int) {
   expected = plain_values(rules)
   var solver = Solver<Int>.new(games.listed(_, rules))
   for piece in reverse 0..count {
     value = solver.value(piece) catch refusal {
-      cycle = refusal.cycle
       expect not expected.has(piece)
-      expect reachable(rules, piece).has(cycle[0])
-      for at, member in cycle {
-        expect rules[member].any(leaves => leaves.has(cycle[(at + 1) % cycle.size]))
-      }
-
+      expect is_real_cycle(rules, [piece], refusal.cycle)
       continue
     }
 
@@ -93,4 +97,43 @@ test "a long game is only refused for a cycle that play reaches" (
 test "a cycle is found through a piece that was forgotten and started over" {
   // Piece 3 waits for 0 before it goes on to 2, and then 2 and 1 lead to each other.
   expect_plain_answers(stretched([[[]], [[0], [2]], [[0, 1]], [[0], [2]]], delays: 0), count: 4)
+}
+
+// One piece's moves are swapped for an endless line of new pieces: -1, -2, -3 and so on.
+fn with_endless_line(piece: Int, rules: Rules, entrance: Int) -> List<List<Int>> {
+  if piece < -100_000 { panic("the search would go on until memory is gone") }
+  if piece == entrance { [[-1]] } else if piece < 0 { [[piece - 1]] } else { rules[piece] }
+}
+
+test "a cycle is found wherever an endless line is, among the moves or in the position" (
+  sketch: games.Sketch,
+  delays: u64,
+) {
+  for entrance in 0..sketch.size {
+    var rules = stretched(games.any_rules(sketch), delays)
+    rules[entrance] = []
+    never_repeating = plain_values(rules)
+    for piece in 0..sketch.size {
+      if never_repeating.has(piece) { continue }
+      positions: List<List<Int>> = [[piece], [entrance, piece]]
+      for position in positions {
+        var solver = Solver<Int>.new(with_endless_line(_, rules, entrance))
+        expect solver.winner(position) fails Repeats { cycle }
+          and is_real_cycle(rules, position, cycle)
+      }
+    }
+  }
+}
+
+// Add an a or a b to a word. Only the word "babab" can also lose its last three letters.
+fn add_a_letter(word: Text) -> List<List<Text>> {
+  if word.size > 5000 { panic("the search would go on until memory is gone") }
+  var moves: List<List<Text>> = [[word + "a"], [word + "b"]]
+  if word == "babab" { moves.push(["ba"]) }
+  moves
+}
+
+test "a game's only cycle is found among endlessly many endless lines" {
+  var solver = Solver<Text>.new(add_a_letter)
+  expect solver.value("") fails Repeats { cycle: ["ba", "bab", "baba", "babab"] }
 }
