@@ -42,9 +42,9 @@ A piece can be any value that could be a Map's key, and a position is a list of 
 | `solver.winning_moves(pieces)` | All the winning moves. Each has the piece's index `at`, its `choice` among that piece's moves, and the pieces that it `leaves`. |
 | `move.applied_to(pieces)` | The position after the move. |
 
-If play from the pieces that you ask about could bring a piece back, the call fails with `Repeats`, whose `cycle` shows how. The solver still answers for other positions.
+If play from the pieces that you ask about could bring a piece back, the call fails with `Repeats`, whose `cycle` shows how. That goes for games with endlessly many pieces too, such as one where a move may add a counter or take one, if memory lasts until the search gets to the cycle. The solver still answers for other positions.
 
-The solver visits every piece that play can reach, so make equal pieces compare as equal. Rules that make new pieces forever, such as a heap that can shrink below zero, can't be told from a long game, and run until memory is gone.
+The solver visits every piece that play can reach, so make equal pieces compare as equal. Rules that make new pieces forever and never bring one back, such as a heap that can shrink below zero, can't be told from a long game, and run until memory is gone.
 
 In a long game, the search drops the moves of pieces that are far behind it, and lists them again when it gets back. It does that once for each piece, so it saves no memory in a game where every piece along the way first leads down a long side line.
 
@@ -85,6 +85,7 @@ Where the proofs stop:
 
 ## What's only tested
 - That the search ends. Generated games, some of them hundreds of moves long, are compared with a plain solver, and small ones with playing them out in full.
+- That it gets to a cycle and refuses the game, even if other lines of play make new pieces forever.
 - That a long search stays cheap, by solving a deep game under a limit on memory and a wide one under a limit on time (test/search_cost.stet).
 - Which reason is given when a heap game's rules are refused.
 - That a pattern is found when there are enough terms, with the shortest period and the earliest start, and the exact `terms_checked`. Well-known games are compared with their published patterns.

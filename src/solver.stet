@@ -1,5 +1,6 @@
 // Works out the values of a game's pieces, remembers them, and plays by them.
 
+import ./nearby
 import ./perfect_play { can_win }
 import ./routes { leads_to_cycle, never_repeats }
 import ./solved {
@@ -64,7 +65,7 @@ pub fn Solver.value(edit self, piece: Piece) -> Value fails Repeats<Piece> {
   claim if succeeds { never_repeats(@moves_of, piece) }
   claim if succeeds { @known.get(piece) == result }
 
-  if not @known.has(piece) { @explore(piece) }
+  if not @known.has(piece) { @explore(piece, [piece]) }
   proof routes.solved_never_repeats(@moves_of, @known, piece)
   @known[piece]
 }
@@ -85,7 +86,9 @@ pub fn Solver.combined_value(edit self, pieces: [Piece]) -> Value fails Repeats<
   var combined: Value = 0
   for at, piece in pieces {
     spec before = @known
-    combined ^= @value(piece)
+    if not @known.has(piece) { @explore(piece, pieces[at..]) }
+    combined ^= @known[piece]
+    proof routes.solved_never_repeats(@moves_of, @known, piece)
     proof total_is_kept(before, @known, pieces[..at])
   }
 
@@ -233,16 +236,20 @@ fn combine<Piece: Key + Copy>(known: Map<Piece, Value>, pieces: [Piece]) -> Valu
 }
 
 // Finds the value of a new piece, and of all that it leads to. The search keeps its own stack, as a
-// game can last for millions of moves.
-fn Solver.explore(edit self, start: Piece) fails Repeats<Piece> {
-  proved require not @known.has(start)
+// game can last for millions of moves. It may refuse a cycle from any piece of the position.
+fn Solver.explore(edit self, start: Piece, position: [Piece]) fails Repeats<Piece> {
+  proved require not @known.has(start) and position.has(start)
   claim only_grew(old @known, @known)
-  claim if fails Repeats { cycle } { leads_to_cycle(@moves_of, start, cycle) }
+  claim if fails Repeats { cycle } {
+    any piece in position { leads_to_cycle(@moves_of, piece, cycle) }
+  }
+
   claim if succeeds { @known.has(start) }
 
   // The pieces that are waiting for a value, in order. Each is left by a move of the one before.
   var path = Map<Piece, Visit<Piece>?>()
   path[start] = Visit { moves: @moves_of(start) }
+  var pieces_met = 1
   while not path.is_empty() {
     invariant only_grew(old @known, @known)
     invariant every piece, _ in @known { is_solved(@known, piece, @moves_of(piece)) }
@@ -266,6 +273,14 @@ fn Solver.explore(edit self, start: Piece) fails Repeats<Piece> {
       if path.position(next) is some(at) {
         proof routes.closes_a_cycle(@moves_of, path.keys(), at)
         fail Repeats { cycle: path.keys()[at..] }
+      }
+
+      // This line of play may never end, so look around each time that the search has doubled. An
+      // eighth as many links as pieces keeps that cheap.
+      pieces_met += 1
+      if pieces_met.is_power_of_two()
+          and nearby.find_cycle(@moves_of, @known, position, pieces_met / 8) is some(cycle) {
+        fail Repeats { cycle }
       }
 
       if last >= recent_visits { forget(edit path.value_at(last - recent_visits)) }
