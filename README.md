@@ -66,7 +66,7 @@ By Guy and Smith's theorem, a pattern needs `max(start, 1) + period` terms, or t
 
 ## What's proved
 These hold for calls that return or fail.
-- Each value that a solver gives or remembers is the smallest that none of the piece's moves leaves.
+- Each value that a solver gives or remembers is the smallest that none of the piece's moves leaves. No call makes it forget one, even if that call is refused.
 - Every move reported as winning is one of the game's moves, and leaves a combined value of zero. No move that does so is left out. They come once each, in the order of the pieces and then of their moves.
 - The second player is named exactly when the combined value is zero, which is exactly when there's no winning move.
 - Those answers are true of the game itself: the player who is named can force a win in a finite number of moves, the other can't, and a move is reported exactly when whoever makes it can then force a win. That's the Sprague-Grundy theorem, which src/perfect_play.stet proves.

@@ -18,6 +18,8 @@ pub type Solver<Piece: Key + Copy + Owned> {
   claim every piece, _ in @known { is_solved(@known, piece, @moves_of(piece)) }
   // It goes on playing the game that it was given.
   claim every method { identical(@moves_of, old @moves_of) }
+  // It never forgets a value.
+  claim every method { only_grew(old @known, @known) }
 
 // The first player is the one whose turn it is.
 pub type Player = first | second
@@ -60,7 +62,6 @@ pub fn Solver.new(take moves_of: fn(Piece) -> List<List<Piece>>) -> Solver<Piece
 
 // A piece's Sprague-Grundy number: the smallest combined value that none of its moves leaves.
 pub fn Solver.value(edit self, piece: Piece) -> Value fails Repeats<Piece> {
-  claim only_grew(old @known, @known)
   claim if fails Repeats { cycle } { leads_to_cycle(@moves_of, piece, cycle) }
   claim if succeeds { never_repeats(@moves_of, piece) }
   claim if succeeds { @known.get(piece) == result }
@@ -72,7 +73,6 @@ pub fn Solver.value(edit self, piece: Piece) -> Value fails Repeats<Piece> {
 
 // The value of a whole position, which is the exclusive or of its pieces' values.
 pub fn Solver.combined_value(edit self, pieces: [Piece]) -> Value fails Repeats<Piece> {
-  claim only_grew(old @known, @known)
   claim if fails Repeats { cycle } {
     any piece in pieces { leads_to_cycle(@moves_of, piece, cycle) }
   }
@@ -239,7 +239,6 @@ fn combine<Piece: Key + Copy>(known: Map<Piece, Value>, pieces: [Piece]) -> Valu
 // game can last for millions of moves. It may refuse a cycle from any piece of the position.
 fn Solver.explore(edit self, start: Piece, position: [Piece]) fails Repeats<Piece> {
   proved require not @known.has(start) and position.has(start)
-  claim only_grew(old @known, @known)
   claim if fails Repeats { cycle } {
     any piece in position { leads_to_cycle(@moves_of, piece, cycle) }
   }
