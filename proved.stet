@@ -14,6 +14,12 @@ pub fn solve(rules: Map<Int, List<List<Int>>>, pieces: [Int]) -> (Player, List<M
   (solver.winner(pieces), solver.winning_moves(pieces))
 }
 
+// They're only proved for the calls that are made, so this asks the same of any heap game.
+pub fn solve_heaps(game: HeapGame, heaps: [HeapSize]) -> (Player, List<Move<HeapSize>>) {
+  var solver = game.solver()
+  (solver.winner(heaps), solver.winning_moves(heaps))
+}
+
 // A heap game's solver never refuses a heap, and gives it the value that `values` lists.
 pub fn solver_matches_values(game: HeapGame, count: Size, heap: HeapSize) -> Bool {
   proved require heap < count and agreement.can_list_moves(game, heap)
