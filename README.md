@@ -88,6 +88,6 @@ Where the proofs stop:
 - That it gets to a cycle and refuses the game, even if other lines of play make new pieces forever.
 - That a long search stays cheap, by solving a deep game under a limit on memory and a wide one under a limit on time (test/search_cost.stet).
 - Which reason is given when a heap game's rules are refused.
-- That a pattern is found when there are enough terms, with the shortest period and the earliest start, and the exact `terms_checked`. Well-known games are compared with their published patterns.
+- That a pattern is found when there are enough terms, with the shortest period and the earliest start, and the exact `terms_checked`. Well-known games are compared with their published patterns. Every three-digit game, and generated ones with larger takes, are compared with trying each period and start.
 
 Indexes and arithmetic that the compiler hasn't proved safe are checked at run time.

@@ -79,3 +79,45 @@ test "every subtraction game with takes of up to 8 has a pattern" {
     expect_true_and_shortest(pattern, List.filled_by(400, heap => solver.value(heap)))
   }
 }
+
+// Tries every period and start, with the count of terms that Guy and Smith's theorem asks for.
+fn plain_pattern(values: [Value], largest_take: Int, can_split: Bool) -> (Int, Int, Int)? {
+  for period in 1..values.size {
+    for start in 0..values.size {
+      needed = (max(start, 1) + period) * (if can_split { 2 } else { 1 }) + largest_take
+      if needed > values.size { break }
+      if repeats(values[..needed], start, period) { return (start, period, needed) }
+    }
+  }
+
+  none
+}
+
+// The first digit is the one before the point.
+fn expect_plain_pattern(digits: [Int], max_terms: Size) {
+  game = HeapGame.octal("{digits[0]}.{digits[1..].map(digit => "{digit}").join("")}")
+  largest_take = digits.find_last_where(digit => digit != 0) else 0
+  expected = plain_pattern(game.values(max_terms), largest_take, digits.any(digit => digit >= 4))
+  found = game.pattern(max_terms)
+  expect found.map(pattern => (pattern.start, pattern.period, pattern.terms_checked())) == expected
+}
+
+test "every three-digit game gets a pattern exactly when its terms guarantee one" {
+  for whole in [0, 4] {
+    for code in 0..512 {
+      expect_plain_pattern([whole, code / 64, code / 8 % 8, code % 8], 60)
+    }
+  }
+}
+
+test "a game with larger takes gets a pattern exactly when its terms guarantee one" (
+  may_only_split: Bool,
+  digits: games.Digits,
+  zeros: u8,
+  max_terms: u8,
+) {
+  var all_digits: List<Int> = [if may_only_split { 4 } else { 0 }]
+  all_digits.grow_by(zeros % 12, 0)
+  for digit in digits { all_digits.push(digit % 8) }
+  expect_plain_pattern(all_digits, max_terms)
+}
