@@ -99,6 +99,7 @@ pub fn HeapGame.moves(self, heap: HeapSize) -> List<List<HeapSize>> {
 
   var moves = List<List<HeapSize>>()
   for at, rule in @rules {
+    // The moves stay in order because each rule takes more than those before it.
     invariant are_in_order(moves)
     invariant every leaves in moves { at > 0 and leaves.sum() >= heap - @rules[at - 1].count }
 

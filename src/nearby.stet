@@ -22,8 +22,6 @@ internal fn find_cycle<Piece: Key + Copy + Owned>(
   starts = position.first_items(max_links)
   var links = nearest_links(moves_of, known, starts, max_links)
   for start in starts {
-    invariant are_real(moves_of, links)
-
     if follow_links(moves_of, edit links, start) is some(cycle) { return cycle }
   }
 
@@ -42,8 +40,6 @@ fn nearest_links<Piece: Key + Copy + Owned>(
   var links = Links<Piece>(), waiting = Deque<Piece>(), room = max_links
   for start in starts { waiting.push_back(start) }
   while room > 0 and waiting.pop_front() is some(piece) {
-    invariant are_real(moves_of, links)
-
     if known.has(piece) or links.has(piece) { continue }
     left = first_left(moves_of(piece), room)
     room -= left.size

@@ -43,7 +43,7 @@ internal proof fn holds_forever(rules: [Rule], values: Repeating, heap: Int) {
     }
   } else {
     holds_forever(rules, values, heap - values.period)
-    repeats(values, heap)
+    repeats(values, heap)  // The pattern gives both heaps the same value.
     prove every rule in rules {
       every value: Value {
         rule_can_leave(rule, heap, value, n => values.at(n))
@@ -80,20 +80,20 @@ proof fn has_the_same_moves(rule: Rule, values: Repeating, heap: Int, value: Val
 
   spec rest = heap - rule.count
   spec shorter = rest - values.period
-  repeats(values, rest)
+  repeats(values, rest)  // This settles the moves that leave one heap.
   if rule.may_leave_two {
     // Taking a period off the larger part of a split keeps its value.
     prove every part in 1..rest {
       values.can_split(shorter, values.at(part) ^ values.at(rest - part))
     } by {
-      shrink_split(values, part, rest - part)
+      shrink_split(values, part, rest - part)  // That part is a full period past the start.
     }
 
     // So does adding one.
     prove every part in 1..shorter {
       values.can_split(rest, values.at(part) ^ values.at(shorter - part))
     } by {
-      grow_split(values, part, shorter - part)
+      grow_split(values, part, shorter - part)  // The larger part has reached the start.
     }
   }
 }

@@ -105,7 +105,7 @@ proof fn total_of_joined<Piece: Key + Copy>(
     spec value = known.get(last) else 0
     total_of_joined(known, front, rest)
     prove total(known, front + back) == total(known, front + rest) ^ value
-    regroup(total(known, front), total(known, rest), value)
+    regroup(total(known, front), total(known, rest), value)  // Exclusive or is associative.
   }
 }
 

@@ -62,6 +62,7 @@ internal proof fn stays_right<Piece: Key + Copy + Owned>(
   require only_grew(before, after), visit.is_right(before)
   claim visit.is_right(after)
 
+  // A finished move only leaves pieces whose values are known, and those don't change.
   prove every i in 0..visit.totals.size {
     has_all(after, visit.moves[i]) and visit.totals[i] == total(after, visit.moves[i])
   } by {
