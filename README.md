@@ -78,7 +78,7 @@ These hold for calls that return or fail.
 - A heap game's solver plays by those moves, never refuses a heap, and gives each heap the same value as `values` and the pattern do.
 
 Where the proofs stop:
-- The solver's proofs are checked for games on Int pieces with any finite table of moves (proved.stet), for heap games, and for the demo's Cram. To have them checked for your own game, put a claim on a function of yours that calls the solver. They take your `moves_of` as the rules, right or wrong.
+- The solver's proofs are checked for games on Int pieces with any finite table of moves (proved.stet), for heap games, and for the demo's Cram. For your own game, put a claim on a function of yours that calls the solver, and the proofs that your claim relies on are checked. They take your `moves_of` as the rules, right or wrong.
 - The last one in the list supposes that the moves of that heap, and of each smaller one, fit in a list.
 - None says that a call ends, or that it doesn't panic or run out of memory.
 - They'd all hold if `pattern` always returned none.
