@@ -38,6 +38,9 @@ pub type HeapGame { internal readonly rules: List<Rule> }
     every earlier in 0..later { @rules[earlier].count < @rules[later].count }
   }
 
+// Games are equal if they allow the same moves, however they were written.
+HeapGame is Equal
+
 // Why a heap game's rules were refused.
 pub type InvalidRules = allows_a_pass | negative_take(Int) | not_an_octal_code
 
@@ -152,8 +155,8 @@ pub fn HeapGame.values(self, count: Size) -> List<Value> {
 // None doesn't mean that there's no pattern, since more terms may show it. The search stops soon
 // after it has enough, and if heaps can split, its time grows with the square of the terms.
 pub fn HeapGame.pattern(self, max_terms: Size) -> Pattern? {
-  claim if result is some(found) { found.is_right_for(@rules) }
+  claim if result is some(found) { found.game == self and found.is_right_for(@rules) }
   claim if result is some(found) { found.terms_checked() <= max_terms }
 
-  pattern.find(@rules, max_terms)
+  pattern.find(self, max_terms)
 }

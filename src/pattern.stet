@@ -1,7 +1,7 @@
 // Finds where a heap game's values start to repeat, and checks enough of them to be sure that they
 // repeat forever.
 
-import ./heap_game { HeapSize, Rule }
+import ./heap_game { HeapGame, HeapSize, Rule }
 import ./heap_values { are_right, is_right }
 import ./periodicity { Repeating }
 import ./sequence
@@ -10,11 +10,14 @@ import ./values { Value }
 // A proven pattern: from a heap of `start` counters on, adding `period` more never changes the
 // value.
 pub type Pattern {
+  pub readonly game: HeapGame,
   pub readonly start: Size,
   pub readonly period: Size,
   // The values of the first heaps, as many as it takes to guarantee the pattern.
   terms: List<Value>,
 } where period > 0 and start + period <= terms.size
+  // It's never paired with another game's moves.
+  claim @is_right_for(@game.rules)
 
 // The value of a heap of any size, in constant time.
 pub fn Pattern.value(self, heap: HeapSize) -> Value {
@@ -45,15 +48,15 @@ internal spec fn Pattern.is_right_for(self, rules: [Rule]) -> Bool {
   every heap: HeapSize { is_right(rules, heap, values.at(heap), n => values.at(n)) }
 }
 
-internal fn find(rules: [Rule], max_terms: Size) -> Pattern? {
-  claim if result is some(pattern) { pattern.is_right_for(rules) }
+internal fn find(game: HeapGame, max_terms: Size) -> Pattern? {
+  claim if result is some(pattern) { pattern.game == game and pattern.is_right_for(game.rules) }
   claim if result is some(pattern) { pattern.terms_checked() <= max_terms }
 
   var terms = List<Value>()
   while terms.size < max_terms {
     // Terms cost far more than looking for a pattern does, so they're added an eighth at a time.
-    sequence.extend(rules, edit terms, min(max_terms, terms.size + terms.size / 8 + 16))
-    if proven_pattern(rules, terms) is some(pattern) { return pattern }
+    sequence.extend(game.rules, edit terms, min(max_terms, terms.size + terms.size / 8 + 16))
+    if proven_pattern(game, terms) is some(pattern) { return pattern }
   }
 
   none
@@ -82,24 +85,24 @@ fn Reach.terms_needed(self, start: Size, period: Size) -> Size? {
 }
 
 // The pattern with the shortest period, and the earliest start, that these terms guarantee.
-fn proven_pattern(rules: [Rule], terms: [Value]) -> Pattern? {
-  proved require are_right(rules, terms)
-  claim if result is some(pattern) { pattern.is_right_for(rules) }
+fn proven_pattern(game: HeapGame, terms: [Value]) -> Pattern? {
+  proved require are_right(game.rules, terms)
+  claim if result is some(pattern) { pattern.game == game and pattern.is_right_for(game.rules) }
   claim if result is some(pattern) { pattern.terms_checked() <= terms.size }
 
+  rules = game.rules
   reach = reach_of(rules)
   matches = match_lengths(terms.reversed())
   for period in 1..terms.size {
     start = terms.size - period - matches[period]
     if reach.terms_needed(start, period) is some(needed) and needed <= terms.size {
-      pattern = Pattern { start, period, terms: terms[..needed] }
-      spec values = pattern.values()
+      spec values = Repeating { terms: terms[..needed], start, period }
       proof heap_values.fewer_terms(rules, terms, needed)
       prove every heap: HeapSize { is_right(rules, heap, values.at(heap), n => values.at(n)) } by {
         periodicity.holds_forever(rules, values, heap)
       }
 
-      return pattern
+      return Pattern { game, start, period, terms: terms[..needed] }
     }
   }
 

@@ -30,6 +30,12 @@ test "a pattern gives the value of the largest heap" {
   expect pattern.value(Int.max_value()) == 3
 }
 
+test "a pattern knows its game, however that was written" {
+  pattern = HeapGame.subtraction([3, 1, 2]).pattern(100) else panic("no pattern")
+  expect pattern.game == HeapGame.octal(".3330")
+  expect pattern.game != HeapGame.octal(each("0.33", "0.337", "4.333"))
+}
+
 test "a take that hasn't come into play yet keeps a pattern from being proven" {
   expect HeapGame.subtraction([1, each(1000, Int.max_value())]).pattern(1000) is none
 }
