@@ -3,7 +3,9 @@
 
 pub module
 
+import ./src/game_heap
 import ./src/heap_game
+import ./src/heap_position
 import ./src/pattern
 import ./src/solver
 import ./src/values
@@ -34,3 +36,9 @@ pub type InvalidRules = heap_game.InvalidRules
 
 // The proven repeating pattern of a heap game's values.
 pub type Pattern = pattern.Pattern
+
+// A heap of any size, in a game whose pattern has been proven.
+pub type GameHeap = game_heap.GameHeap
+
+// Heaps that are played side by side, from their patterns. Their games may differ.
+pub type HeapPosition = heap_position.HeapPosition

@@ -1,5 +1,7 @@
 // The games that the tests play.
 
+import grundy { GameHeap, HeapGame, HeapPosition, HeapSize, Pattern }
+
 pub fn nim(heap: Int) -> List<List<Int>> {
   List.filled_by(heap, left => if left == 0 { List<Int>() } else { [left] })
 }
@@ -46,4 +48,38 @@ pub type Digits = List<u8> where 1 <= it.size <= 5
 
 pub fn octal_code(may_only_split: Bool, digits: Digits) -> Text {
   "{if may_only_split { 4 } else { 0 }}.{digits.map(digit => "{digit % 8}").join("")}"
+}
+
+pub fn proven(game: HeapGame) -> Frozen<Pattern> {
+  Frozen.of(game.pattern(1000) else panic("no pattern"))
+}
+
+// A position whose heaps are all in one octal game.
+pub fn heaps_of(code: Text, sizes: [HeapSize]) -> HeapPosition {
+  pattern = proven(HeapGame.octal(code))
+  HeapPosition.new(sizes.map(size => GameHeap(pattern, size)))
+}
+
+// Take 1, 3 or 4, beside Dawson's chess and Kayles.
+pub fn three_games() -> HeapPosition {
+  HeapPosition.new([
+    GameHeap(proven(HeapGame.subtraction([1, 3, 4])), 1_000_000_000),
+    GameHeap(proven(HeapGame.octal("0.137")), 7),
+    GameHeap(proven(HeapGame.octal("0.77")), 1_000_000_000_000),
+  ])
+}
+
+// A generated position, small enough for a solver.
+pub data HeapSketch { may_only_split: Bool, digits: Digits, size: u8 }
+pub type PositionSketch = List<HeapSketch> where it.size <= 4
+
+// Kayles stands in for any game whose pattern isn't found.
+pub fn position_of(sketch: PositionSketch) -> HeapPosition {
+  HeapPosition.new(sketch.map(heap => {
+    game = HeapGame.octal(octal_code(heap.may_only_split, heap.digits))
+    GameHeap(
+      proven(if game.pattern(200) is none { HeapGame.octal("0.77") } else { game }),
+      heap.size,
+    )
+  }))
 }
