@@ -42,3 +42,6 @@ pub type GameHeap = game_heap.GameHeap
 
 // Heaps that are played side by side, from their patterns. Their games may differ.
 pub type HeapPosition = heap_position.HeapPosition
+
+// Why a position of heaps refused a move.
+pub type IllegalMove = heap_position.IllegalMove

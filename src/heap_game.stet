@@ -131,6 +131,22 @@ pub fn HeapGame.moves(self, heap: HeapSize) -> List<List<HeapSize>> {
   moves
 }
 
+// Whether a move from the heap may leave these sizes, in either order. They can be any numbers.
+internal fn HeapGame.has_move(self, heap: HeapSize, leaves: [Int]) -> Bool {
+  if leaves.size > 2 { return false }
+
+  var taken = heap
+  for size in leaves {
+    if size <= 0 or size > taken { return false }
+    taken -= size
+  }
+
+  @rules.any(rule => {
+    rule.count == taken
+      and [rule.may_leave_none, rule.may_leave_one, rule.may_leave_two][leaves.size]
+  })
+}
+
 // A solver whose pieces are this game's heaps.
 pub fn HeapGame.solver(self) -> Solver<HeapSize> {
   claim @is_played_by(result)

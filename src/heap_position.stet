@@ -7,6 +7,18 @@ import ./values { Value }
 // Heaps that are played side by side. A move is made in one of them, by the rules of its own game.
 pub type HeapPosition { pub readonly heaps: List<GameHeap> }
 
+// Why a move was refused.
+pub type IllegalMove = no_such_heap | not_allowed
+
+IllegalMove is Shown {
+  fn text(self) -> Text {
+    match self {
+      :no_such_heap => "the position has no heap at that index"
+      :not_allowed => "that heap's game has no move that leaves those sizes"
+    }
+  }
+}
+
 // The heaps keep their order, and a move names one by its index.
 pub fn HeapPosition.new(take heaps: List<GameHeap>) -> HeapPosition { HeapPosition { heaps } }
 
@@ -20,4 +32,14 @@ pub fn HeapPosition.combined_value(self) -> Value {
 // Who wins with perfect play.
 pub fn HeapPosition.winner(self) -> Player {
   if @combined_value() == 0 { :second } else { :first }
+}
+
+// The position after any legal move, winning or not. The heaps that it leaves take the place of the
+// one at that index, in the order given, and keep its game.
+pub fn HeapPosition.after(self, at: Int, leaves: [Int]) -> HeapPosition fails IllegalMove {
+  heap = @heaps.get(at) else fail :no_such_heap
+  if not heap.game().has_move(heap.size, leaves) { fail :not_allowed }
+
+  left = leaves.map(size => GameHeap(heap.pattern, size))
+  HeapPosition { heaps: @heaps[..at] + left + @heaps[at + 1..] }
 }
