@@ -45,3 +45,6 @@ pub type HeapPosition = heap_position.HeapPosition
 
 // Why a position of heaps refused a move.
 pub type IllegalMove = heap_position.IllegalMove
+
+// How a position of heaps says that its count of winning moves doesn't fit in an Int.
+pub type TooManyMoves = heap_position.TooManyMoves

@@ -1,5 +1,6 @@
 // Plays heaps of any size, from several games at once, by their patterns.
 
+import ./cuts
 import ./game_heap { GameHeap }
 import ./solver { Player }
 import ./values { Value }
@@ -19,6 +20,13 @@ IllegalMove is Shown {
   }
 }
 
+// A position has more winning moves than an Int can count.
+pub data TooManyMoves {}
+
+TooManyMoves is Shown {
+  fn text(self) -> Text { "there are too many winning moves to count in an Int" }
+}
+
 // The heaps keep their order, and a move names one by its index.
 pub fn HeapPosition.new(take heaps: List<GameHeap>) -> HeapPosition { HeapPosition { heaps } }
 
@@ -32,6 +40,23 @@ pub fn HeapPosition.combined_value(self) -> Value {
 // Who wins with perfect play.
 pub fn HeapPosition.winner(self) -> Player {
   if @combined_value() == 0 { :second } else { :first }
+}
+
+// The exact number of winning moves.
+pub fn HeapPosition.winning_move_count(self) -> Int fails TooManyMoves {
+  combined = @combined_value()
+  if combined == 0 { return 0 }
+
+  var count = 0
+  for heap in @heaps {
+    for rule in heap.game().rules {
+      // A move wins if what it leaves cancels the other heaps.
+      winning = cuts.find(heap.pattern.value, heap.size, rule, combined ^ heap.value())
+      count = count.checked_add(winning.count) else fail TooManyMoves {}
+    }
+  }
+
+  count
 }
 
 // The position after any legal move, winning or not. The heaps that it leaves take the place of the

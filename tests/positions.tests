@@ -1,5 +1,7 @@
-import grundy { HeapGame, HeapPosition, HeapSize, Solver }
+import grundy { HeapGame, HeapPosition, HeapSize, Solver, TooManyMoves }
 import ./games { heaps_of, three_games }
+
+const largest = Int.max_value()
 
 test "a position gives its heaps in order, each with its size and game" {
   heaps = three_games().heaps
@@ -12,11 +14,39 @@ test "a position gives its heaps in order, each with its size and game" {
 test "each heap gets its value from its own game" {
   position = three_games()
   expect position.combined_value() == 2 and position.winner() == :first
+  expect position.winning_move_count() == 250_000_000_003
 }
 
 test "with no heaps, the second player wins" {
   position = HeapPosition.new([])
   expect position.combined_value() == 0 and position.winner() == :second
+  expect position.winning_move_count() == 0
+}
+
+fn value_and_count(code: Text, sizes: [HeapSize]) -> (Int, Int) {
+  position = heaps_of(code, sizes)
+  (position.combined_value(), position.winning_move_count())
+}
+
+test value_and_count {
+  "0.333", [0, 1_000_000_000_001]    => (1, 1)
+  "0.77", [1_000_000_000_000]        => (1, 83_333_333_338)
+  "0.77", [1_000_000_000_000, 5]     => (5, 3)
+  "0.77", [largest]                  => (2, 3_843_071_682_022_823_239)
+  "0.77", [largest, largest]         => (0, 0)
+  "4.3", [1_000_000_000_000_000_000] => (2, 500_000_000_000_000_000)
+}
+
+test "a count that doesn't fit fails, and the other questions are still answered" {
+  position = heaps_of("0.77", [largest, largest, largest])
+  expect position.winning_move_count() fails TooManyMoves {}
+  expect position.combined_value() == 2 and position.winner() == :first
+}
+
+// In the game 4.0, a heap of 2n has value 1, and each of its n splits leaves zero.
+test "a count fits up to the largest Int, and no further" {
+  expect heaps_of("4.0", [largest - 1, largest - 1, 2]).winning_move_count() == largest
+  expect heaps_of("4.0", [largest - 1, largest - 1, 4]).winning_move_count() fails TooManyMoves {}
 }
 
 // A solver's piece: the index of a game, and the size of a heap in it.
@@ -38,4 +68,7 @@ test "a position of several games agrees with a solver" (sketch: games.PositionS
   var solver = Solver<Piece>.new(moves_in(_, rules))
   expect position.combined_value() == solver.combined_value(pieces)
   expect position.winner() == solver.winner(pieces)
+
+  moves = solver.winning_moves(pieces)
+  expect position.winning_move_count() == moves.size
 }
