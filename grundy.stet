@@ -43,6 +43,12 @@ pub type GameHeap = game_heap.GameHeap
 // Heaps that are played side by side, from their patterns. Their games may differ.
 pub type HeapPosition = heap_position.HeapPosition
 
+// Which heap to play in, how many counters to take, and what that leaves.
+pub type HeapMove = heap_position.HeapMove
+
+// How many moves to skip or to return. Any Int that isn't negative is one.
+pub type MoveCount = heap_position.MoveCount
+
 // Why a position of heaps refused a move.
 pub type IllegalMove = heap_position.IllegalMove
 

@@ -33,6 +33,19 @@ internal fn find(pattern: Pattern, heap: HeapSize, rule: Rule, wanted: Value) ->
   Cuts { early, cycle, period, count }
 }
 
+internal fn Cuts.at(self, index: Int) -> Int {
+  require 0 <= index < @count
+
+  if index < @early.size { return @early[index] }
+  later = index - @early.size
+  @cycle[later % @cycle.size] + later / @cycle.size * @period
+}
+
+// The heaps that a cut makes of the counters that weren't taken.
+internal fn leaves(rest: HeapSize, cut: HeapSize) -> List<HeapSize> {
+  if rest == 0 { [] } else if cut == 0 { [rest] } else { [cut, rest - cut] }
+}
+
 // A cut of 0 needs no case of its own, since an empty heap's value is zero.
 fn try_each(pattern: Pattern, rest: Int, wanted: Value, from: Int, to: Int) -> List<Int> {
   var found = List<Int>()

@@ -2,11 +2,26 @@
 
 import ./cuts
 import ./game_heap { GameHeap }
+import ./heap_game { HeapSize }
 import ./solver { Player }
 import ./values { Value }
 
 // Heaps that are played side by side. A move is made in one of them, by the rules of its own game.
 pub type HeapPosition { pub readonly heaps: List<GameHeap> }
+
+// A move in a position of heaps.
+pub data HeapMove {
+  // The index of the heap to play in.
+  at: Size,
+  // How many counters to take from it.
+  taken: HeapSize,
+  // The sizes of the heaps that take its place, with the smaller first.
+  leaves: List<HeapSize>,
+}
+
+// A number of moves. Any Int that isn't negative is one. It's wider so that a page can start
+// anywhere, even among more moves than an Int can count.
+pub type MoveCount = i128 where it >= 0
 
 // Why a move was refused.
 pub type IllegalMove = no_such_heap | not_allowed
@@ -57,6 +72,32 @@ pub fn HeapPosition.winning_move_count(self) -> Int fails TooManyMoves {
   }
 
   count
+}
+
+// A page of the winning moves: up to `limit` of them, after the first `skip`. They come in a
+// solver's order: by heap, by the count taken, by how many heaps they leave, and then from the
+// least even split.
+pub fn HeapPosition.winning_moves(self, skip: MoveCount, limit: MoveCount) -> List<HeapMove> {
+  combined = @combined_value()
+  if combined == 0 { return [] }
+
+  var page = List<HeapMove>(), to_skip = skip
+  for at, heap in @heaps {
+    for rule in heap.game().rules {
+      if page.size == limit { return page }
+
+      winning = cuts.find(heap.pattern.value, heap.size, rule, combined ^ heap.value())
+      from = Int(min(to_skip, winning.count))
+      to = from + Int(min(limit - page.size, winning.count - from))
+      to_skip -= from
+      for index in from..to {
+        leaves = cuts.leaves(heap.size - rule.count, winning.at(index))
+        page.push(HeapMove { at, taken: rule.count, leaves })
+      }
+    }
+  }
+
+  page
 }
 
 // The position after any legal move, winning or not. The heaps that it leaves take the place of the

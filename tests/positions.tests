@@ -1,4 +1,4 @@
-import grundy { HeapGame, HeapPosition, HeapSize, Solver, TooManyMoves }
+import grundy { GameHeap, HeapGame, HeapMove, HeapPosition, HeapSize, Solver, TooManyMoves }
 import ./games { heaps_of, three_games }
 
 const largest = Int.max_value()
@@ -21,6 +21,7 @@ test "with no heaps, the second player wins" {
   position = HeapPosition.new([])
   expect position.combined_value() == 0 and position.winner() == :second
   expect position.winning_move_count() == 0
+  expect position.winning_moves(each(0, 1), each(0, 1, largest)).is_empty()
 }
 
 fn value_and_count(code: Text, sizes: [HeapSize]) -> (Int, Int) {
@@ -57,8 +58,7 @@ fn moves_in(piece: Piece, rules: [HeapGame]) -> List<List<Piece>> {
   rules[game].moves(size).map(leaves => leaves.map(left => (game, left)))
 }
 
-test "a position of several games agrees with a solver" (sketch: games.PositionSketch) {
-  position = games.position_of(sketch)
+fn expect_a_solvers_answers(position: HeapPosition, page_size: Int) {
   var rules = List<HeapGame>(), pieces = List<Piece>()
   for at, heap in position.heaps {
     rules.push(heap.game())
@@ -69,6 +69,41 @@ test "a position of several games agrees with a solver" (sketch: games.PositionS
   expect position.combined_value() == solver.combined_value(pieces)
   expect position.winner() == solver.winner(pieces)
 
-  moves = solver.winning_moves(pieces)
+  moves = solver.winning_moves(pieces).map(move => {
+    leaves: List<HeapSize> = move.leaves.map(piece => piece.1)
+    HeapMove { at: move.at, taken: pieces[move.at].1 - leaves.sum(), leaves }
+  })
+
   expect position.winning_move_count() == moves.size
+  expect position.winning_moves(0, largest) == moves
+  for skip in 0..moves.size + 2 {
+    expect position.winning_moves(skip, page_size)
+      == moves[min(skip, moves.size)..].first_items(page_size)
+  }
+
+  for move in moves {
+    expect position.after(move.at, move.leaves).combined_value() == 0
+  }
+}
+
+test "a position of several games agrees with a solver" (
+  sketch: games.PositionSketch,
+  page_size: u8,
+) {
+  expect_a_solvers_answers(games.position_of(sketch), page_size % 8)
+}
+
+// The second heap plays like Nim, so that the first has to leave each small value in turn.
+test "every two-digit game with a pattern agrees with a solver" {
+  for whole in [0, 4] {
+    for digits in 0..64 {
+      pattern =
+        Frozen.of(HeapGame.octal("{whole}.{digits.to_radix(8, 2)}").pattern(200) else continue)
+      for other in heaps_of("0.333", [0, 1, 2, 3]).heaps {
+        for size in [0, 1, 2, 3, 4, 5, 2 * pattern.start + 5 * pattern.period + 3] {
+          expect_a_solvers_answers(HeapPosition.new([GameHeap(pattern, size), other]), 2)
+        }
+      }
+    }
+  }
 }
