@@ -44,9 +44,9 @@ A piece can be any value that could be a Map's key, and a position is a list of 
 
 If play from the pieces that you ask about could bring a piece back, the call fails with `Repeats`, whose `cycle` shows how. That goes for games with endlessly many pieces too, such as one where a move may add a counter or take one, if memory lasts until the search gets to the cycle. The solver still answers for other positions.
 
-The solver visits every piece that play can reach, so make equal pieces compare as equal. Rules that make new pieces forever and never bring one back, such as a heap that can shrink below zero, can't be told from a long game, and run until memory is gone.
+The solver visits every piece that play can reach, so make equal pieces compare as equal. It has no limit on its work. Rules that make new pieces forever and never bring one back, such as a heap that can shrink below zero, can't be told from a long game, and run until memory is gone.
 
-In a long game, the search drops the moves of pieces that are far behind it, and lists them again when it gets back. It does that once for each piece, so it saves no memory in a game where every piece along the way first leads down a long side line.
+In a long game, the search drops the moves of pieces that are far behind it, and lists them again when it gets back. It does that once for each piece, so it saves no memory in a game where every piece along the way first leads down a long side line. There, 5,000 pieces with 1,000 moves each take 210 MB.
 
 ## Heap games with limited takes
 | Call | What it gives |
@@ -58,11 +58,49 @@ In a long game, the search drops the moves of pieces that are far behind it, and
 | `game.pattern(max_terms)` | The proven pattern, or none if that many terms don't guarantee one. |
 | `pattern.start`, `.period`, `.cycle()` | The heap from which values repeat, how often, and which values. |
 | `pattern.value(heap)` | The value of a heap of any size, at once. |
+| `pattern.game` | The game that it was found for. Games that allow the same moves are `==`. |
 | `pattern.terms_checked()` | How many terms the guarantee rests on. |
 
 Both ways to make a game fail with `InvalidRules` if the rules are malformed or allow a pass.
 
 By Guy and Smith's theorem, a pattern needs `max(start, 1) + period` terms, or twice that if heaps can split, plus the largest take. With splits, the time grows with the square of the terms: 0.127 needs 93,167 and takes a second, and 0.16 needs 509,622 and takes half a minute.
+
+## Heaps of any size, from several games
+Once their patterns are proven, heap games can be played without a solver.
+
+```stet
+import games/grundy { GameHeap, HeapGame, HeapPosition }
+
+fn main() {
+  // Find each pattern once. `Frozen.of` lets any number of heaps and positions share it.
+  kayles = Frozen.of(HeapGame.octal("0.77").pattern(1000) else panic("no pattern"))
+  dawson = Frozen.of(HeapGame.octal("0.137").pattern(1000) else panic("no pattern"))
+
+  position = HeapPosition.new([GameHeap(dawson, 5), GameHeap(kayles, 1_000_000_000_000)])
+  Console.print("{position.winner()}")  // first
+  Console.print("{position.winning_move_count()}")  // 250000000001
+  for move in position.winning_moves(skip: 0, limit: 2) {
+    Console.print("{move.at}: {move.leaves}")  // 0: [2] and then 1: [1, 999999999998]
+  }
+
+  next = position.after(1, [999_999_999_998, 1])
+  Console.print("{next.winner()}")  // second
+}
+```
+
+| Call | What it gives |
+|-|-|
+| `GameHeap(pattern, size)` | A heap in the game that the pattern was found for. Its size is any Int that isn't negative. |
+| `HeapPosition.new(heaps)` | A position. Its heaps' games may differ. |
+| `position.heaps` | The heaps in order, each with its `size`, `game()` and `pattern`. |
+| `position.combined_value()`, `.winner()` | The same as a solver's. |
+| `position.winning_move_count()` | The exact number of winning moves. It fails with `TooManyMoves` if that doesn't fit in an Int. |
+| `position.winning_moves(skip, limit)` | Up to `limit` winning moves, after the first `skip`. Each has the heap's index `at`, the count `taken`, and the sizes that it `leaves`. |
+| `position.after(at, leaves)` | The position after any legal move, with the new heaps in the order given. Anything else fails with `IllegalMove`, which is `:no_such_heap` or `:not_allowed`. |
+
+Moves come in a solver's order: by heap, then by the count taken, then by how many heaps they leave, then from the least even split. A split comes once, with its smaller heap first. `skip` and `limit` can't be negative. They may be Ints or i128s, so pages reach every move even when the count fails.
+
+A count or a page tries at most `start + period` moves for each heap and each count that its game may take, however large the heaps are and however many moves you skip. Ten heaps of 10^18 in 0.127 take about a millisecond.
 
 ## What's proved
 These hold for calls that return or fail.

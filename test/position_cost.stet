@@ -1,0 +1,59 @@
+// A position's answers mustn't cost more as its heaps grow or more moves are skipped, and its heaps
+// mustn't each copy their pattern. So these are played under limits on time and memory.
+
+import grundy { GameHeap, HeapGame, HeapPosition, Pattern }
+import tasks { Limits }
+
+const huge = 1_000_000_000_000_000_000
+
+fn confirm(is_true: Bool, what: Str) {
+  if not is_true { panic("wrong answer for {what}") }
+}
+
+// This takes a few milliseconds.
+fn play_ten_heaps(pattern: Frozen<Pattern>) {
+  position = HeapPosition.new(List.filled_by(10, index => GameHeap(pattern, huge + index)))
+  count = position.winning_move_count()
+  confirm(position.winner() == :first and count >= 100, "ten heaps")
+  for skip in [0, count / 2, count - 7, count] {
+    page = position.winning_moves(skip, 50)
+    confirm(page.size == min(50, count - skip), "the size of the page at {skip}")
+    for move in page {
+      confirm(position.after(move.at, move.leaves).winner() == :second, "the page at {skip}")
+    }
+  }
+}
+
+// A copy of the pattern for each heap would take 37 GB.
+fn play_many_heaps(pattern: Frozen<Pattern>) {
+  position = HeapPosition.new(List.filled(100_001, GameHeap(pattern, Int.max_value())))
+  move = position.winning_moves(0, 1)[0]
+  confirm(position.after(move.at, move.leaves).winning_move_count() == 0, "100,001 heaps")
+}
+
+// Tries every move of a heap that's too large for a solver, and whose splits reach the cycle.
+fn compare_with_every_move(pattern: Frozen<Pattern>, other: Int) {
+  position = HeapPosition.new([GameHeap(pattern, 100_003), GameHeap(pattern, other)])
+  var expected = List<(Size, List<grundy.HeapSize>)>()
+  for at, heap in position.heaps {
+    for leaves in heap.game().moves(heap.size) {
+      if position.after(at, leaves).combined_value() == 0 { expected.push((at, leaves)) }
+    }
+  }
+
+  found = position.winning_moves(0, Int.max_value()).map(move => (move.at, move.leaves))
+  confirm(
+    found == expected and position.winning_move_count() == found.size,
+    "a heap beside {other}",
+  )
+}
+
+fn main() {
+  pattern = Frozen.of(HeapGame.octal("0.127").pattern(100_000) else panic("no pattern"))
+  tasks.isolated(limits: Limits { cpu: :total(2s), memory: 32 << 20 }, () => {
+    play_ten_heaps(pattern)
+    play_many_heaps(pattern)
+  })
+
+  for other in 0..20 { compare_with_every_move(pattern, other) }
+}
