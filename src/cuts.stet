@@ -4,6 +4,7 @@
 // it splits the rest, or 0 if it doesn't. From the pattern's start on, both sides of a split repeat
 // their values, so one period of cuts stands for all the larger ones.
 
+import ./plain_cuts { cuts_between }
 import ./heap_game { HeapSize, Rule }
 import ./pattern { Pattern }
 import ./values { Value }
@@ -17,8 +18,18 @@ internal type Cuts {
   internal readonly count: Int,
 }
 
+internal spec fn Cuts.are(self, listed: [Int]) -> Bool {
+  @count == listed.size and every index, cut in listed { @item(index) == cut }
+}
+
+internal spec fn Cuts.item(self, index: Int) -> Int {
+  @early.get(index) else plain_cuts.in_rounds(@cycle, @period, index - @early.size)
+}
+
 // The cuts by which one rule leaves the wanted value.
 internal fn find(pattern: Pattern, heap: HeapSize, rule: Rule, wanted: Value) -> Cuts {
+  claim result.are(plain_cuts.cuts_leaving(pattern.values(), heap, rule, wanted))
+
   rest = heap - rule.count
   may_stay_whole = (rule.may_leave_none and rest == 0) or (rule.may_leave_one and rest > 0)
   first = if may_stay_whole { 0 } else { 1 }
@@ -30,11 +41,14 @@ internal fn find(pattern: Pattern, heap: HeapSize, rule: Rule, wanted: Value) ->
   cycle = try_each(pattern, rest, wanted, start, min(start + period, end))
   in_last_round = cycle.count(cut => cut < start + (end - start) % period)
   count = early.size + (end - start) / period * cycle.size + in_last_round
+  proof plain_cuts.joins(pattern.values(), rest, wanted, first, start, end)
+  proof plain_cuts.go_round(pattern.values(), rest, wanted, start, end, min(start + period, end))
   Cuts { early, cycle, period, count }
 }
 
 internal fn Cuts.at(self, index: Int) -> Int {
   require 0 <= index < @count
+  claim result == @item(index)
 
   if index < @early.size { return @early[index] }
   later = index - @early.size
@@ -48,8 +62,12 @@ internal fn leaves(rest: HeapSize, cut: HeapSize) -> List<HeapSize> {
 
 // A cut of 0 needs no case of its own, since an empty heap's value is zero.
 fn try_each(pattern: Pattern, rest: Int, wanted: Value, from: Int, to: Int) -> List<Int> {
+  claim result == cuts_between(pattern.values(), rest, wanted, from, to)
+
   var found = List<Int>()
   for cut in from..to {
+    invariant found == cuts_between(pattern.values(), rest, wanted, from, cut)
+
     if pattern.value(cut) ^ pattern.value(rest - cut) == wanted { found.push(cut) }
   }
 

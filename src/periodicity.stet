@@ -56,7 +56,7 @@ internal proof fn holds_forever(rules: [Rule], values: Repeating, heap: Int) {
   }
 }
 
-proof fn repeats(values: Repeating, heap: Int) {
+internal proof fn repeats(values: Repeating, heap: Int) {
   require values.period > 0, heap >= values.start + values.period
   claim values.at(heap) == values.at(heap - values.period)
 }
