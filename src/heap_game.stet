@@ -133,10 +133,16 @@ pub fn HeapGame.moves(self, heap: HeapSize) -> List<List<HeapSize>> {
 
 // Whether a move from the heap may leave these sizes, in either order. They can be any numbers.
 internal fn HeapGame.has_move(self, heap: HeapSize, leaves: [Int]) -> Bool {
+  claim result
+    == (heap_moves.is_legal(@rules, heap, leaves)
+      or heap_moves.is_legal(@rules, heap, leaves.reversed()))
+
   if leaves.size > 2 { return false }
 
   var taken = heap
-  for size in leaves {
+  for at, size in leaves {
+    invariant taken == heap - leaves[..at].sum()
+
     if size <= 0 or size > taken { return false }
     taken -= size
   }

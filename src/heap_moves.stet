@@ -10,12 +10,12 @@ internal spec fn are_the_moves(rules: [Rule], heap: Int, moves: [List<HeapSize>]
   }
 }
 
-internal spec fn is_legal(rules: [Rule], heap: Int, leaves: [HeapSize]) -> Bool {
+internal spec fn is_legal(rules: [Rule], heap: Int, leaves: [Int]) -> Bool {
   any rule in rules { allows(rule, heap, leaves) }
 }
 
 // No heap that's left is empty, and the smaller of two comes first.
-internal spec fn allows(rule: Rule, heap: Int, leaves: [HeapSize]) -> Bool {
+internal spec fn allows(rule: Rule, heap: Int, leaves: [Int]) -> Bool {
   rest = heap - rule.count
   match leaves {
     [] => rule.may_leave_none and rest == 0

@@ -3,6 +3,7 @@
 import ./cuts
 import ./game_heap { GameHeap }
 import ./heap_game { HeapSize }
+import ./plain_position { may_leave, total }
 import ./solver { Player }
 import ./values { Value }
 
@@ -43,10 +44,16 @@ TooManyMoves is Shown {
 }
 
 // The heaps keep their order, and a move names one by its index.
-pub fn HeapPosition.new(take heaps: List<GameHeap>) -> HeapPosition { HeapPosition { heaps } }
+pub fn HeapPosition.new(take heaps: List<GameHeap>) -> HeapPosition {
+  claim result.heaps == heaps
+
+  HeapPosition { heaps }
+}
 
 // The exclusive or of the heaps' values.
 pub fn HeapPosition.combined_value(self) -> Value {
+  claim result == total(@heaps)
+
   var combined: Value = 0
   for heap in @heaps { combined ^= heap.value() }
   combined
@@ -54,6 +61,8 @@ pub fn HeapPosition.combined_value(self) -> Value {
 
 // Who wins with perfect play.
 pub fn HeapPosition.winner(self) -> Player {
+  claim (result == :second) == (total(@heaps) == 0)
+
   if @combined_value() == 0 { :second } else { :first }
 }
 
@@ -103,6 +112,14 @@ pub fn HeapPosition.winning_moves(self, skip: MoveCount, limit: MoveCount) -> Li
 // The position after any legal move, winning or not. The heaps that it leaves take the place of the
 // one at that index, in the order given, and keep its game.
 pub fn HeapPosition.after(self, at: Int, leaves: [Int]) -> HeapPosition fails IllegalMove {
+  claim if at < 0 or at >= @heaps.size {
+    fails IllegalMove(:no_such_heap)
+  } else if not may_leave(@heaps[at], leaves) {
+    fails IllegalMove(:not_allowed)
+  } else {
+    succeeds and result.heaps == plain_position.after(@heaps, at, leaves)
+  }
+
   heap = @heaps.get(at) else fail :no_such_heap
   if not heap.game().has_move(heap.size, leaves) { fail :not_allowed }
 
