@@ -3,6 +3,7 @@
 import ./cuts
 import ./game_heap { GameHeap }
 import ./heap_game { HeapSize }
+import ./plain_moves { all_winning }
 import ./plain_position { may_leave, total }
 import ./solver { Player }
 import ./values { Value }
@@ -62,7 +63,9 @@ pub fn HeapPosition.combined_value(self) -> Value {
 // Who wins with perfect play.
 pub fn HeapPosition.winner(self) -> Player {
   claim (result == :second) == (total(@heaps) == 0)
+  claim (result == :second) == all_winning(self).is_empty()
 
+  proof plain_moves.is_empty_at_zero(self)
   if @combined_value() == 0 { :second } else { :first }
 }
 

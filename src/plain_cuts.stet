@@ -26,10 +26,17 @@ internal spec fn cuts_between(
 ) -> [Int] {
   decreases to - from
   claim every cut in result { from <= cut < to and value_left(values, rest, cut) == wanted }
+  claim every cut in from..to {
+    if value_left(values, rest, cut) == wanted { result.has(cut) }
+  }
+
+  claim every later in 0..result.size {
+    every earlier in 0..later { result[earlier] < result[later] }
+  }
 
   if to <= from { return [] }
-  earlier = cuts_between(values, rest, wanted, from, to - 1)
-  if value_left(values, rest, to - 1) == wanted { earlier + [to - 1] } else { earlier }
+  smaller = cuts_between(values, rest, wanted, from, to - 1)
+  if value_left(values, rest, to - 1) == wanted { smaller + [to - 1] } else { smaller }
 }
 
 internal spec fn value_left(values: Repeating, rest: Int, cut: Int) -> Value {

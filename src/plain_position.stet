@@ -35,3 +35,39 @@ internal spec fn after(heaps: [GameHeap], at: Int, leaves: [Int]) -> [GameHeap] 
 
   replaced(heaps, at, in_game_of(heaps[at], leaves))
 }
+
+// A move leaves zero exactly when what it leaves cancels the other heaps.
+internal proof fn total_after_move(heaps: [GameHeap], at: Int, leaves: [Int]) {
+  require 0 <= at < heaps.size
+
+  spec left = in_game_of(heaps[at], leaves)
+  claim (total(after(heaps, at, leaves)) == 0)
+    == (total(left) == total(heaps) ^ value_of(heaps[at]))
+
+  total_of_joined(heaps[..at], left)
+  total_of_joined(heaps[..at] + left, heaps[at + 1..])
+  total_of_joined(heaps[..at + 1], heaps[at + 1..])
+  prove total(heaps[..at + 1]) == total(heaps[..at]) ^ value_of(heaps[at])
+  solved.cancels(total(heaps[..at]), total(heaps[at + 1..]), value_of(heaps[at]), total(left))
+}
+
+proof fn total_of_joined(front: [GameHeap], back: [GameHeap]) {
+  claim total(front + back) == total(front) ^ total(back)
+
+  if back.last() is some(last) {
+    spec rest = back[..back.size - 1]
+    total_of_joined(front, rest)
+    prove total(front + back) == total(front + rest) ^ value_of(last)
+    solved.regroup(total(front), total(rest), value_of(last))
+  }
+}
+
+// This is Bouton's argument for Nim: if the total has the top bit of `change`, so does some heap.
+internal proof fn some_heap_can_be_lowered(heaps: [GameHeap], change: Value) {
+  require total(heaps) ^ change < total(heaps)
+  claim any at in 0..heaps.size { value_of(heaps[at]) ^ change < value_of(heaps[at]) }
+
+  if heaps.last() is some(last) and value_of(last) ^ change >= value_of(last) {
+    some_heap_can_be_lowered(heaps[..heaps.size - 1], change)
+  }
+}

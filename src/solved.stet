@@ -162,8 +162,8 @@ internal proof fn some_piece_can_be_lowered<Piece: Key + Copy>(
   }
 }
 
-proof fn regroup(a: Value, b: Value, c: Value) { claim (a ^ b) ^ c == a ^ (b ^ c) }
+internal proof fn regroup(a: Value, b: Value, c: Value) { claim (a ^ b) ^ c == a ^ (b ^ c) }
 
-proof fn cancels(front: Value, back: Value, was: Value, now: Value) {
+internal proof fn cancels(front: Value, back: Value, was: Value, now: Value) {
   claim (front ^ now ^ back == 0) == (now == front ^ was ^ back ^ was)
 }
