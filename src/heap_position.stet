@@ -3,7 +3,7 @@
 import ./cuts
 import ./game_heap { GameHeap }
 import ./heap_game { HeapSize }
-import ./plain_moves { all_winning }
+import ./plain_moves { all_winning, in_first_heaps, listed_before, page_of }
 import ./plain_position { may_leave, total }
 import ./solver { Player }
 import ./values { Value }
@@ -71,12 +71,22 @@ pub fn HeapPosition.winner(self) -> Player {
 
 // The exact number of winning moves.
 pub fn HeapPosition.winning_move_count(self) -> Int fails TooManyMoves {
+  claim fails == (all_winning(self).size > Int.max_value())
+  claim if succeeds { result == all_winning(self).size }
+
   combined = @combined_value()
+  proof plain_moves.is_empty_at_zero(self)
   if combined == 0 { return 0 }
 
   var count = 0
-  for heap in @heaps {
-    for rule in heap.game().rules {
+  for at, heap in @heaps {
+    invariant count == in_first_heaps(self, at).size
+
+    for done, rule in heap.game().rules {
+      invariant count == listed_before(self, at, done).size
+
+      proof plain_moves.comes_next(self, at, done)
+
       // A move wins if what it leaves cancels the other heaps.
       winning = cuts.find(heap.pattern.value, heap.size, rule, combined ^ heap.value())
       count = count.checked_add(winning.count) else fail TooManyMoves {}
@@ -90,19 +100,33 @@ pub fn HeapPosition.winning_move_count(self) -> Int fails TooManyMoves {
 // solver's order: by heap, by the count taken, by how many heaps they leave, and then from the
 // least even split.
 pub fn HeapPosition.winning_moves(self, skip: MoveCount, limit: MoveCount) -> List<HeapMove> {
+  claim result == page_of(all_winning(self), skip, limit)
+
   combined = @combined_value()
+  proof plain_moves.is_empty_at_zero(self)
   if combined == 0 { return [] }
 
   var page = List<HeapMove>(), to_skip = skip
   for at, heap in @heaps {
-    for rule in heap.game().rules {
+    invariant page == page_of(in_first_heaps(self, at), skip, limit)
+    invariant to_skip == max(skip - in_first_heaps(self, at).size, 0)
+
+    for done, rule in heap.game().rules {
+      invariant page == page_of(listed_before(self, at, done), skip, limit)
+      invariant to_skip == max(skip - listed_before(self, at, done).size, 0)
+
+      proof plain_moves.comes_next(self, at, done)
       if page.size == limit { return page }
 
       winning = cuts.find(heap.pattern.value, heap.size, rule, combined ^ heap.value())
       from = Int(min(to_skip, winning.count))
       to = from + Int(min(limit - page.size, winning.count - from))
       to_skip -= from
+      spec earlier = page
+      spec moves = plain_moves.by_rule(at, heap, rule, combined ^ heap.value())
       for index in from..to {
+        invariant page == earlier + moves[from..index]
+
         leaves = cuts.leaves(heap.size - rule.count, winning.at(index))
         page.push(HeapMove { at, taken: rule.count, leaves })
       }

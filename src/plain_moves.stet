@@ -34,6 +34,13 @@ internal spec fn all_winning(position: HeapPosition) -> [HeapMove] {
   in_first_heaps(position, position.heaps.size)
 }
 
+// Up to `limit` of the moves, after the first `skip`.
+internal spec fn page_of(moves: [HeapMove], skip: Int, limit: Int) -> [HeapMove] {
+  require skip >= 0, limit >= 0
+
+  moves[min(skip, moves.size)..min(skip + limit, moves.size)]
+}
+
 internal proof fn is_the_winning_moves(position: HeapPosition) {
   spec all = all_winning(position)
   claim every move in all { wins(position.heaps, move) }
@@ -67,7 +74,41 @@ internal spec fn in_first_heaps(position: HeapPosition, count: Int) -> [HeapMove
     + by_first_rules(count - 1, heap, heap.pattern.game.rules.size, wanted)
 }
 
-internal spec fn by_first_rules(at: Size, heap: GameHeap, count: Int, wanted: Value) -> [HeapMove] {
+// The moves that come before those of one heap's rule.
+internal spec fn listed_before(position: HeapPosition, at: Int, rules_done: Int) -> [HeapMove] {
+  require 0 <= at < position.heaps.size
+  require 0 <= rules_done <= position.heaps[at].pattern.game.rules.size
+
+  heap = position.heaps[at]
+  in_first_heaps(position, at)
+    + by_first_rules(at, heap, rules_done, total(position.heaps) ^ value_of(heap))
+}
+
+// That rule's moves come next in the whole list.
+internal proof fn comes_next(position: HeapPosition, at: Int, rules_done: Int) {
+  require 0 <= at < position.heaps.size
+  require 0 <= rules_done < position.heaps[at].pattern.game.rules.size
+
+  spec heap = position.heaps[at]
+  spec rules = heap.pattern.game.rules
+  spec wanted = total(position.heaps) ^ value_of(heap)
+  spec so_far = listed_before(position, at, rules_done + 1)
+  claim so_far
+    == listed_before(position, at, rules_done) + by_rule(at, heap, rules[rules_done], wanted)
+  claim so_far.is_prefix_of(all_winning(position))
+
+  prove every count in rules_done + 1..=rules.size {
+    by_first_rules(at, heap, rules_done + 1, wanted)
+      .is_prefix_of(by_first_rules(at, heap, count, wanted))
+  }
+
+  prove so_far.is_prefix_of(in_first_heaps(position, at + 1))
+  prove every count in at + 1..=position.heaps.size {
+    so_far.is_prefix_of(in_first_heaps(position, count))
+  }
+}
+
+spec fn by_first_rules(at: Size, heap: GameHeap, count: Int, wanted: Value) -> [HeapMove] {
   require 0 <= count <= heap.pattern.game.rules.size
 
   if count == 0 { return [] }
