@@ -1,7 +1,8 @@
 // This file is only here for its proofs, which are about several calls that a user might make.
 
-import ./grundy { HeapGame, HeapSize, Move, Player, Solver }
+import ./grundy { HeapGame, HeapPosition, HeapSize, Move, Pattern, Player, Solver }
 import ./src/agreement
+import ./src/same_moves { are_heaps_of, as_heap_move }
 
 fn look_up(piece: Int, rules: Map<Int, List<List<Int>>>) -> List<List<Int>> {
   rules.get(piece) else []
@@ -44,4 +45,34 @@ pub fn solver_matches_pattern(game: HeapGame, max_terms: Size, heap: HeapSize) -
   value = solver.value(heap)
   proof agreement.solver_matches_pattern(game, solver, pattern, heap)
   value == pattern.value(heap)
+}
+
+// A position of one game's heaps has the same winner as the game's solver names, and the same moves
+// in the same order.
+pub fn solver_matches_position(
+  position: HeapPosition,
+  pattern: Pattern,
+  sizes: [HeapSize],
+) -> ProofOnly<Bool> {
+  proved require are_heaps_of(position.heaps, pattern, sizes)
+  claim succeeds and result
+
+  var solver = pattern.game.solver()
+  proof same_moves.none_repeats(solver, position.heaps, pattern, sizes)
+  winner = solver.winner(sizes)
+  proof same_moves.same_total(solver, position.heaps, pattern, sizes)
+  moves = solver.winning_moves(sizes)
+  proof same_moves.same_winning_moves(solver, position, pattern, sizes, moves)
+  has_same_winner = position.winner() == winner
+  page = position.winning_moves(0, Int.max_value())
+  proof_only(has_same_winner and page == moves.map(move => as_heap_move(sizes, move)))
+}
+
+// Each move on a page is accepted, and leaves the other player with no winning move.
+pub fn listed_move_wins(position: HeapPosition, skip: grundy.MoveCount) -> Bool {
+  claim succeeds and result
+
+  [move] = position.winning_moves(skip, 1) else return true
+  next = position.after(move.at, move.leaves)
+  next.combined_value() == 0 and next.winner() == :second and next.winning_move_count() == 0
 }

@@ -101,8 +101,10 @@ pub fn HeapPosition.winning_move_count(self) -> Int fails TooManyMoves {
 // least even split.
 pub fn HeapPosition.winning_moves(self, skip: MoveCount, limit: MoveCount) -> List<HeapMove> {
   claim result == page_of(all_winning(self), skip, limit)
+  claim every move in result { plain_moves.wins(@heaps, move) }
 
   combined = @combined_value()
+  proof plain_moves.is_the_winning_moves(self)
   proof plain_moves.is_empty_at_zero(self)
   if combined == 0 { return [] }
 

@@ -41,7 +41,8 @@ internal spec fn page_of(moves: [HeapMove], skip: Int, limit: Int) -> [HeapMove]
   moves[min(skip, moves.size)..min(skip + limit, moves.size)]
 }
 
-internal proof fn is_the_winning_moves(position: HeapPosition) {
+// It has just the moves that win, once each and in order.
+pub proof fn is_the_winning_moves(position: HeapPosition) {
   spec all = all_winning(position)
   claim every move in all { wins(position.heaps, move) }
   claim every move: HeapMove {
