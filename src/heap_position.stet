@@ -73,6 +73,7 @@ pub fn HeapPosition.winner(self) -> Player {
 pub fn HeapPosition.winning_move_count(self) -> Int fails TooManyMoves {
   claim fails == (all_winning(self).size > Int.max_value())
   claim if succeeds { result == all_winning(self).size }
+  claim never panics
 
   combined = @combined_value()
   proof plain_moves.is_empty_at_zero(self)
@@ -102,6 +103,7 @@ pub fn HeapPosition.winning_move_count(self) -> Int fails TooManyMoves {
 pub fn HeapPosition.winning_moves(self, skip: MoveCount, limit: MoveCount) -> List<HeapMove> {
   claim result == page_of(all_winning(self), skip, limit)
   claim every move in result { plain_moves.wins(@heaps, move) }
+  claim never panics
 
   combined = @combined_value()
   proof plain_moves.is_the_winning_moves(self)
@@ -141,6 +143,7 @@ pub fn HeapPosition.winning_moves(self, skip: MoveCount, limit: MoveCount) -> Li
 // The position after any legal move, winning or not. The heaps that it leaves take the place of the
 // one at that index, in the order given, and keep its game.
 pub fn HeapPosition.after(self, at: Int, leaves: [Int]) -> HeapPosition fails IllegalMove {
+  claim never panics
   claim if at < 0 or at >= @heaps.size {
     fails IllegalMove(:no_such_heap)
   } else if not may_leave(@heaps[at], leaves) {
