@@ -115,10 +115,19 @@ These hold for calls that return or fail.
 - From a pattern's `start` on, those values go round its `cycle`, which is `period` long. Its `terms_checked` is never more than you allowed.
 - A heap game's solver plays by those moves, never refuses a heap, and gives each heap the same value as `values` and the pattern do.
 
+And for positions of heaps, whatever their sizes and games:
+- Every pattern is right for its own `game`. A position's combined value is the exclusive or of its heaps' values by their patterns.
+- Each page is the slice that you asked for of one list, which has just the legal moves that leave a combined value of zero, once each and in order, with the right count taken.
+- The count is that list's size, and fails exactly when that doesn't fit in an Int.
+- The second player is named exactly when the combined value is zero, which is exactly when that list is empty.
+- `after` accepts a move exactly when the index is there and that heap's game allows those sizes, in either order. It puts them in that heap's place, in its game, and changes no other heap. It accepts every winning move, which then leaves no winning reply.
+- The count, a page and `after` never panic, though a page of billions of moves runs out of memory.
+- If the heaps all have one pattern, its game's solver names the same winner, and gives the same moves in the same order.
+
 Where the proofs stop:
 - The solver's proofs are checked for games on Int pieces with any finite table of moves (proved.stet), for heap games, and for the demo's Cram. For your own game, put a claim on a function of yours that calls the solver, and the proofs that your claim relies on are checked. They take your `moves_of` as the rules, right or wrong.
-- The last one in the list supposes that the moves of that heap, and of each smaller one, fit in a list.
-- None says that a call ends, or that it doesn't panic or run out of memory.
+- The two that compare a heap game's solver with its pattern suppose that the moves of each heap, and of each smaller one, fit in a list.
+- None says that a call ends or that memory lasts, and only the one above says that a call doesn't panic.
 - They'd all hold if `pattern` always returned none.
 
 ## What's only tested
@@ -127,5 +136,8 @@ Where the proofs stop:
 - That a long search stays cheap, by solving a deep game under a limit on memory and a wide one under a limit on time (test/search_cost.stet).
 - Which reason is given when a heap game's rules are refused.
 - That a pattern is found when there are enough terms, with the shortest period and the earliest start, and the exact `terms_checked`. Well-known games are compared with their published patterns. Every three-digit game, and generated ones with larger takes, are compared with trying each period and start.
+- That a position of several different games agrees with a solver. Generated ones with heaps of up to 255 are compared, page by page.
+- That a position's answers stay cheap for huge heaps and skips, and that its heaps share their patterns (test/position_cost.stet and tests/pages.tests).
+- That games which are written differently, but allow the same moves, are equal.
 
 Indexes and arithmetic that the compiler hasn't proved safe are checked at run time.
