@@ -66,8 +66,6 @@ fn try_each(pattern: Pattern, rest: Int, wanted: Value, from: Int, to: Int) -> L
 
   var found = List<Int>()
   for cut in from..to {
-    invariant found == cuts_between(pattern.values(), rest, wanted, from, cut)
-
     if pattern.value(cut) ^ pattern.value(rest - cut) == wanted { found.push(cut) }
   }
 

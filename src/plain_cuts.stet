@@ -125,8 +125,8 @@ proof fn a_period_later(values: Repeating, rest: Int, wanted: Value, from: Int, 
 
   if from < to {
     a_period_later(values, rest, wanted, from, to - 1)
-    periodicity.repeats(values, to - 1 + values.period)
-    periodicity.repeats(values, rest - (to - 1))
+    periodicity.repeats(values, to - 1 + values.period)  // This is for the smaller heap.
+    periodicity.repeats(values, rest - (to - 1))         // This is for the larger.
   }
 }
 

@@ -103,7 +103,6 @@ internal proof fn comes_next(position: HeapPosition, at: Int, rules_done: Int) {
       .is_prefix_of(by_first_rules(at, heap, count, wanted))
   }
 
-  prove so_far.is_prefix_of(in_first_heaps(position, at + 1))
   prove every count in at + 1..=position.heaps.size {
     so_far.is_prefix_of(in_first_heaps(position, count))
   }

@@ -44,9 +44,11 @@ internal proof fn total_after_move(heaps: [GameHeap], at: Int, leaves: [Int]) {
   claim (total(after(heaps, at, leaves)) == 0)
     == (total(left) == total(heaps) ^ value_of(heaps[at]))
 
-  total_of_joined(heaps[..at], left)
+  total_of_joined(heaps[..at], left)  // Each position is cut into three parts.
   total_of_joined(heaps[..at] + left, heaps[at + 1..])
   total_of_joined(heaps[..at + 1], heaps[at + 1..])
+
+  // It ends with the heap.
   prove total(heaps[..at + 1]) == total(heaps[..at]) ^ value_of(heaps[at])
   solved.cancels(total(heaps[..at]), total(heaps[at + 1..]), value_of(heaps[at]), total(left))
 }
@@ -58,7 +60,7 @@ proof fn total_of_joined(front: [GameHeap], back: [GameHeap]) {
     spec rest = back[..back.size - 1]
     total_of_joined(front, rest)
     prove total(front + back) == total(front + rest) ^ value_of(last)
-    solved.regroup(total(front), total(rest), value_of(last))
+    solved.regroup(total(front), total(rest), value_of(last))  // Exclusive or is associative.
   }
 }
 

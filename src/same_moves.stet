@@ -108,7 +108,6 @@ pub proof fn same_winning_moves(
   plain_moves.is_the_winning_moves(position)
   prove every move in all_winning(position) { converted.has(move) } by {
     same_total_after(solver, position.heaps, pattern, sizes, move.at, move.leaves)
-    prove any found in moves { found.at == move.at and found.leaves == move.leaves }
   }
 
   prove are_in_order(converted)
@@ -130,7 +129,6 @@ proof fn same_total_after(
   claim total(after(heaps, at, leaves)) == solved.total(solver.known, replaced(sizes, at, leaves))
 
   prove heap_moves.is_legal(pattern.game.rules, sizes[at], leaves)
-  prove every size in leaves { size <= sizes[at] }
 
   same_total(solver, after(heaps, at, leaves), pattern, replaced(sizes, at, leaves))
 }
@@ -145,8 +143,7 @@ proof fn same_members(a: [HeapMove], b: [HeapMove]) {
   claim a == b
 
   if a.size > 0 or b.size > 0 {
-    prove a.size > 0 and b.size > 0
-    prove a[0] == b[0]
+    prove a[0] == b[0]  // Otherwise each would come before the other.
     same_members(a[1..], b[1..])
   }
 }
