@@ -22,12 +22,18 @@ internal spec fn may_leave(heap: GameHeap, leaves: [Int]) -> Bool {
     or heap_moves.is_legal(rules, heap.size, leaves.reversed())
 }
 
-// Heaps of these sizes, in the same game as this one. No legal move leaves a size that needs the 0.
+// Heaps of these sizes, in the same game as this one. Written with `map`, it can't be proved in a
+// project that imports this one.
 internal spec fn in_game_of(heap: GameHeap, sizes: [Int]) -> [GameHeap] {
-  sizes.map(size => GameHeap {
-    pattern: heap.pattern,
-    size: if 0 <= size <= Int.max_value() { size } else { 0 },
-  })
+  claim result.size == sizes.size and every at, size in sizes { result[at] == resized(heap, size) }
+
+  last = sizes.last() else return []
+  in_game_of(heap, sizes[..sizes.size - 1]) + [resized(heap, last)]
+}
+
+// No legal move leaves a size that needs the 0.
+spec fn resized(heap: GameHeap, size: Int) -> GameHeap {
+  GameHeap { ..heap, size: if 0 <= size <= Int.max_value() { size } else { 0 } }
 }
 
 internal spec fn after(heaps: [GameHeap], at: Int, leaves: [Int]) -> [GameHeap] {
