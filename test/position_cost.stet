@@ -48,6 +48,15 @@ fn compare_with_every_move(pattern: Frozen<Pattern>, other: Int) {
   )
 }
 
+fn compare_with_solver(pattern: Frozen<Pattern>, sizes: [grundy.HeapSize]) {
+  var solver = pattern.game.solver()
+  position = HeapPosition.new(sizes.map(size => GameHeap(pattern, size)))
+  expected = solver.winning_moves(sizes).map(move => (move.at, move.leaves))
+  found = position.winning_moves(0, Int.max_value()).map(move => (move.at, move.leaves))
+  confirm(found == expected and not found.is_empty(), "the moves that a solver gives")
+  confirm(position.winner() == solver.winner(sizes), "the winner that a solver names")
+}
+
 fn main() {
   pattern = Frozen.of(HeapGame.octal("0.127").pattern(100_000) else panic("no pattern"))
   tasks.isolated(limits: Limits { cpu: :total(2s), memory: 32 << 20 }, () => {
@@ -56,4 +65,5 @@ fn main() {
   })
 
   for other in 0..20 { compare_with_every_move(pattern, other) }
+  compare_with_solver(pattern, [3000, 2001, 17])
 }
