@@ -1,7 +1,7 @@
 # Notes
 
 ## Open questions
-None.
+- How should a losing player stall when the largest heap's game doesn't let them take one counter and leave the rest whole? Dawson's chess only allows that from a heap of 1, and take 2 or 3 never does. The move that was asked for would be refused there (rule 9), yet one has to be given (rule 13). For now the player stalls in the largest heap that has any move, the first of equals. They take one counter as asked if that's legal, and otherwise make that heap's first move in the pages' order, which takes the fewest counters. Another choice would be to look for a smaller heap that can lose just one.
 
 ## Rules that must always hold
 1. A piece's number is the smallest that none of its moves leaves, whatever was asked before.
@@ -15,6 +15,8 @@ None.
 9. A move is accepted exactly when that heap's game allows it, and changes no other heap.
 10. A heap is only ever played by the proven pattern of its own game.
 11. No answer about a position of heaps takes time or memory that keeps growing with the heaps' sizes or the number of moves skipped.
+12. If I can win, the move that I'm given to play wins.
+13. I'm given a move to play unless the game is over, and the position accepts it.
 
 ## Other rules
 - "Heap games with limited takes" are the finite octal games: a move takes one of a fixed list of counts from one heap, and may be allowed to split what's left in two.
@@ -26,3 +28,4 @@ None.
 - A subtraction game's counts may be in any order, and one that's given twice counts once.
 - An octal code needs its point and a digit after it. The 0 before the point may be left out.
 - A move with a negative index or size is a failure that the caller can handle, like any other illegal move. A negative heap, number to skip or page size is the caller's mistake, which their types rule out.
+- A game of heaps is over when no heap has a legal move, even if counters are left.
