@@ -6,6 +6,7 @@ import ./heap_game { HeapSize }
 import ./plain_moves { all_winning, in_first_heaps, listed_before, page_of }
 import ./plain_position { may_leave, total }
 import ./solver { Player }
+import ./stalling
 import ./values { Value }
 
 // Heaps that are played side by side. A move is made in one of them, by the rules of its own game.
@@ -138,6 +139,15 @@ pub fn HeapPosition.winning_moves(self, skip: MoveCount, limit: MoveCount) -> Li
   }
 
   page
+}
+
+// One legal move to play, or none if the game is over. It's the first winning move, if there is
+// one. Otherwise it stalls in the largest heap that has a move, the first of equals: it takes one
+// counter and leaves the rest whole, or if the game doesn't allow that, makes that heap's first
+// move.
+pub fn HeapPosition.move_to_play(self) -> HeapMove? {
+  [move] = @winning_moves(skip: 0, limit: 1) else return stalling.find(@heaps)
+  move
 }
 
 // The position after any legal move, winning or not. The heaps that it leaves take the place of the

@@ -1,6 +1,6 @@
 // The games that the tests play.
 
-import grundy { GameHeap, HeapGame, HeapPosition, HeapSize, Pattern }
+import grundy { GameHeap, HeapGame, HeapMove, HeapPosition, HeapSize, Pattern }
 
 pub fn nim(heap: Int) -> List<List<Int>> {
   List.filled_by(heap, left => if left == 0 { List<Int>() } else { [left] })
@@ -58,6 +58,10 @@ pub fn proven(game: HeapGame) -> Frozen<Pattern> {
 pub fn heaps_of(code: Text, sizes: [HeapSize]) -> HeapPosition {
   pattern = proven(HeapGame.octal(code))
   HeapPosition.new(sizes.map(size => GameHeap(pattern, size)))
+}
+
+pub fn move(at: Size, taken: HeapSize, leaves: [HeapSize]) -> HeapMove {
+  HeapMove { at, taken, leaves }
 }
 
 // Take 1, 3 or 4, beside Dawson's chess and Kayles.

@@ -1,11 +1,7 @@
 import grundy { GameHeap, HeapGame, HeapMove, HeapPosition, HeapSize }
-import ./games { heaps_of, three_games }
+import ./games { heaps_of, move, three_games }
 
 const largest = Int.max_value()
-
-fn move(at: Size, taken: HeapSize, leaves: [HeapSize]) -> HeapMove {
-  HeapMove { at, taken, leaves }
-}
 
 test "an empty heap keeps its index, and a winning move leaves no reply" {
   pattern = games.proven(HeapGame.subtraction([1, 2, 3]))
