@@ -96,11 +96,32 @@ fn main() {
 | `position.combined_value()`, `.winner()` | The same as a solver's. |
 | `position.winning_move_count()` | The exact number of winning moves. It fails with `TooManyMoves` if that doesn't fit in an Int. |
 | `position.winning_moves(skip, limit)` | Up to `limit` winning moves, after the first `skip`. Each has the heap's index `at`, the count `taken`, and the sizes that it `leaves`. |
+| `position.move_to_play()` | One legal move, in the same form, whether you're winning or losing. It's none if the game is over. |
 | `position.after(at, leaves)` | The position after any legal move, with the new heaps in the order given. Anything else fails with `IllegalMove`, which is `:no_such_heap` or `:not_allowed`. |
 
 Moves come in a solver's order: by heap, then by the count taken, then by how many heaps they leave, then from the least even split. A split comes once, with its smaller heap first. `skip` and `limit` can't be negative. They may be Ints or i128s, so pages reach every move even when the count fails.
 
 A count or a page tries at most `start + period` moves for each heap and each count that its game may take, however large the heaps are and however many moves you skip. Ten heaps of 10^18 in 0.127 take about a millisecond.
+
+### A move to play on every turn
+```stet
+import games/grundy { GameHeap, HeapGame, HeapPosition }
+
+fn main() {
+  kayles = Frozen.of(HeapGame.octal("0.77").pattern(1000) else panic("no pattern"))
+  var position = HeapPosition.new([GameHeap(kayles, 2), GameHeap(kayles, 2)])
+  while position.move_to_play() is some(move) {
+    Console.print("{move.at}: {move.leaves}")  // 0: [1], 1: [1], 0: [] and then 0: []
+    position = position.after(move.at, move.leaves)
+  }
+}
+```
+
+The same position always gives the same move, as quickly for huge heaps as a page does, even when the count fails.
+1. If you can win, it's the first winning move, in the pages' order.
+2. If you can't, it stalls in the largest heap that has a move, or the first of several that are as large. It takes one counter, and leaves the rest as one heap, or nothing if that was the last.
+3. If that heap's game doesn't allow that, it's the heap's first legal move in the pages' order, which takes the fewest counters. So a large heap in Dawson's chess loses two.
+4. If no heap has a move, the game is over and you get none. Counters may be left, as with a heap of 1 in take 2 or 3.
 
 ## What's proved
 These hold for calls that return or fail.

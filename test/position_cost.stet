@@ -31,6 +31,18 @@ fn play_many_heaps(pattern: Frozen<Pattern>) {
   confirm(position.after(move.at, move.leaves).winning_move_count() == 0, "100,001 heaps")
 }
 
+// Every size comes twice, so the position is lost, and each pair is the largest so far. In 0.127 a
+// large heap can't lose just one counter.
+fn stall_among_many_heaps(pattern: Frozen<Pattern>) {
+  position = HeapPosition.new(List.filled_by(100_000, index => GameHeap(pattern, huge + index / 2)))
+  stall = position.move_to_play() else panic("no stalling move")
+  confirm(stall.at == 99_998 and stall.taken == 2, "the stalling move")
+
+  next = position.after(stall.at, stall.leaves)
+  reply = next.move_to_play() else panic("no reply")
+  confirm(next.after(reply.at, reply.leaves).winner() == :second, "the reply to a stalling move")
+}
+
 // Tries every move of a heap that's too large for a solver, and whose splits reach the cycle.
 fn compare_with_every_move(pattern: Frozen<Pattern>, other: Int) {
   position = HeapPosition.new([GameHeap(pattern, 100_003), GameHeap(pattern, other)])
@@ -62,6 +74,7 @@ fn main() {
   tasks.isolated(limits: Limits { cpu: :total(2s), memory: 32 << 20 }, () => {
     play_ten_heaps(pattern)
     play_many_heaps(pattern)
+    stall_among_many_heaps(pattern)
   })
 
   for other in 0..20 { compare_with_every_move(pattern, other) }
