@@ -142,7 +142,8 @@ And for positions of heaps, whatever their sizes and games:
 - The count is that list's size, and fails exactly when that doesn't fit in an Int.
 - The second player is named exactly when the combined value is zero, which is exactly when that list is empty.
 - `after` accepts a move exactly when the index is there and that heap's game allows those sizes, in either order. It puts them in that heap's place, in its game, and changes no other heap. It accepts every winning move, which then leaves no winning reply.
-- The count, a page and `after` never panic, though a page of billions of moves runs out of memory.
+- `move_to_play` gives none exactly when no heap has a legal move, and `after` accepts the move that it gives. If the player to move wins, it's the first in the list of winning moves. Otherwise it's the stalling move that's described above.
+- The count, a page, `move_to_play` and `after` never panic, though a page of billions of moves runs out of memory.
 - If the heaps all have one pattern, its game's solver names the same winner, and gives the same moves in the same order.
 
 Where the proofs stop:

@@ -2,6 +2,7 @@
 
 import ./grundy { HeapGame, HeapPosition, HeapSize, Move, Pattern, Player, Solver }
 import ./src/agreement
+import ./src/plain_moves
 import ./src/same_moves { are_heaps_of, as_heap_move }
 
 fn look_up(piece: Int, rules: Map<Int, List<List<Int>>>) -> List<List<Int>> {
@@ -75,4 +76,23 @@ pub fn listed_move_wins(position: HeapPosition, skip: grundy.MoveCount) -> Bool 
   [move] = position.winning_moves(skip, 1) else return true
   next = position.after(move.at, move.leaves)
   next.combined_value() == 0 and next.winner() == :second and next.winning_move_count() == 0
+}
+
+// The move to play is always accepted, and a player who could win still does after it.
+pub fn given_move_keeps_a_win(position: HeapPosition) -> Bool {
+  claim succeeds and result
+
+  is_lost = position.winner() == :second
+  move = position.move_to_play() else return is_lost
+  next = position.after(move.at, move.leaves)
+  is_lost or next.winner() == :second
+}
+
+// A player is never left without a move while the position would accept one.
+pub fn move_is_given_until_the_end(position: HeapPosition, at: Int, leaves: [Int]) -> Bool {
+  claim result
+
+  _ = position.after(at, leaves) catch _ { return true }
+  proof plain_moves.accepted_is_legal(position.heaps, at, leaves)
+  position.move_to_play() is not none
 }

@@ -5,6 +5,7 @@ import ./game_heap { GameHeap }
 import ./heap_game { HeapSize }
 import ./plain_moves { all_winning, in_first_heaps, listed_before, page_of }
 import ./plain_position { may_leave, total }
+import ./plain_stalling
 import ./solver { Player }
 import ./stalling
 import ./values { Value }
@@ -146,6 +147,16 @@ pub fn HeapPosition.winning_moves(self, skip: MoveCount, limit: MoveCount) -> Li
 // counter and leaves the rest whole, or if the game doesn't allow that, makes that heap's first
 // move.
 pub fn HeapPosition.move_to_play(self) -> HeapMove? {
+  claim (result is none) == every move: HeapMove { not plain_moves.is_legal(@heaps, move) }
+  claim if total(@heaps) != 0 {
+    result is some(move) and plain_moves.wins(@heaps, move) and move == all_winning(self)[0]
+  } else if result is some(move) {
+    plain_stalling.is_best(@heaps, move)
+  }
+
+  claim never panics
+
+  proof plain_moves.is_empty_at_zero(self)
   [move] = @winning_moves(skip: 0, limit: 1) else return stalling.find(@heaps)
   move
 }

@@ -2,7 +2,7 @@
 // just the legal moves that leave zero, in order. Nothing here is compiled.
 
 import ./game_heap { GameHeap }
-import ./heap_game { Rule }
+import ./heap_game { HeapSize, Rule }
 import ./heap_moves { allows }
 import ./heap_position { HeapMove, HeapPosition }
 import ./heap_values { can_leave, rule_can_leave }
@@ -10,12 +10,16 @@ import ./plain_cuts { cuts_leaving, value_left }
 import ./plain_position { after, in_game_of, total, value_of }
 import ./values { Value }
 
-// The move is legal, says how many counters it takes, and leaves a combined value of zero.
-internal spec fn wins(heaps: [GameHeap], move: HeapMove) -> Bool {
+// Its heap's game allows the move, and it says how many counters it takes.
+internal spec fn is_legal(heaps: [GameHeap], move: HeapMove) -> Bool {
   heap = heaps.get(move.at) else return false
   heap_moves.is_legal(heap.pattern.game.rules, heap.size, move.leaves)
     and move.taken == heap.size - move.leaves.sum()
-    and total(after(heaps, move.at, move.leaves)) == 0
+}
+
+// The move is legal, and leaves a combined value of zero.
+internal spec fn wins(heaps: [GameHeap], move: HeapMove) -> Bool {
+  is_legal(heaps, move) and total(after(heaps, move.at, move.leaves)) == 0
 }
 
 // By heap, and then as its game lists them. It's a strict order, so no move comes twice.
@@ -63,6 +67,20 @@ internal proof fn is_empty_at_zero(position: HeapPosition) {
   if combined != 0 {
     plain_position.some_heap_can_be_lowered(position.heaps, combined)
   }
+}
+
+// A move that a position accepts is a legal one, once its smaller heap is put first.
+pub proof fn accepted_is_legal(heaps: [GameHeap], at: Size, leaves: [Int]) {
+  require at < heaps.size, plain_position.may_leave(heaps[at], leaves)
+  claim any move: HeapMove { is_legal(heaps, move) }
+
+  spec ordered: [HeapSize] = match leaves {
+    [only] => [only]
+    [a, b] => [min(a, b), max(a, b)]
+    else => []
+  }
+
+  prove is_legal(heaps, HeapMove { at, taken: heaps[at].size - leaves.sum(), leaves: ordered })
 }
 
 internal spec fn in_first_heaps(position: HeapPosition, count: Int) -> [HeapMove] {
