@@ -124,37 +124,43 @@ The same position always gives the same move, as quickly for huge heaps as a pag
 4. If no heap has a move, the game is over and you get none. Counters may be left, as with a heap of 1 in take 2 or 3.
 
 ## What's proved
-These hold for calls that return or fail.
-- Each value that a solver gives or remembers is the smallest that none of the piece's moves leaves. No call makes it forget one, even if that call is refused.
-- Every move reported as winning is one of the game's moves, and leaves a combined value of zero. No move that does so is left out. They come once each, in the order of the pieces and then of their moves.
-- The second player is named exactly when the combined value is zero, which is exactly when there's no winning move.
-- Those answers are true of the game itself: the player who is named can force a win in a finite number of moves, the other can't, and a move is reported exactly when whoever makes it can then force a win. That's the Sprague-Grundy theorem, which src/perfect_play.stet proves.
-- A position from which a piece can come back never gets an answer, and the cycle in a refusal is a real one that play can reach from the position.
-- A heap game's rules allow exactly the moves that your counts or your octal code describe, however many there are. They're refused only if they're malformed, have a negative count or allow a pass.
-- A heap game's `moves` are all those that its rules allow, and no others. Each comes once, starting with the smallest take.
-- A heap game's `values` are right for its rules, and so is a pattern's `value` for every heap, however large.
-- From a pattern's `start` on, those values go round its `cycle`, which is `period` long. Its `terms_checked` is never more than you allowed.
-- A heap game's solver plays by those moves, never refuses a heap, and gives each heap the same value as `values` and the pattern do.
+Each rule is about a call that ends with an answer or a failure. Read them with "Where the proofs stop", below.
 
-And for positions of heaps, whatever their sizes and games:
-- Every pattern is right for its own `game`. A position's combined value is the exclusive or of its heaps' values by their patterns.
-- Each page is the slice that you asked for of one list, which has just the legal moves that leave a combined value of zero, once each and in order, with the right count taken.
-- The count is that list's size, and fails exactly when that doesn't fit in an Int.
-- The second player is named exactly when the combined value is zero, which is exactly when that list is empty.
+For a solver:
+- Each value that it gives or remembers is the smallest that none of the piece's moves leaves. No call makes it forget one, even if that call is refused.
+- Every move reported as winning is one of the game's moves, and leaves a combined value of zero. No move that does so is left out. They come once each, in the order of the pieces and then of their moves.
+- The winner is `:second` exactly when the combined value is zero, which is exactly when there's no winning move.
+- The winner really can force a win in a finite number of moves, and the other player can't. A move is reported exactly when whoever makes it can then force a win. That's the Sprague-Grundy theorem, which src/perfect_play.stet proves.
+- A position from which a piece can come back never gets a value, a winner or moves. It isn't proved to get a refusal.
+- The cycle in a refusal is a real one that play can reach from the position.
+
+For a heap game:
+- It allows exactly the moves that your counts or your octal code describe. Those are refused exactly when they're malformed, have a negative count or allow a pass.
+- Its `moves` are all those that its rules allow, and no others. Each comes once, starting with the smallest take.
+- Its `values` are right for its rules.
+- If you get a pattern, it's for that game, and its `value` is right for every heap, however large. From its `start` on, the values go round its `cycle`, which is `period` long. Its `terms_checked` is never more than you allowed.
+- Its solver plays by its `moves`, never refuses a heap, and gives each heap the same value as `values` and the pattern do.
+
+For a position of heaps, whatever their sizes and games:
+- Its combined value is the exclusive or of its heaps' values, each in its own game.
+- Its winning moves are all the legal moves that leave a combined value of zero, once each and in order, with the right count taken. A page is exactly the part of that list that you asked for.
+- `winning_move_count` is how many there are, and fails exactly when that doesn't fit in an Int.
+- The winner is `:second` exactly when the combined value is zero, which is exactly when there's no winning move.
 - `after` accepts a move exactly when the index is there and that heap's game allows those sizes, in either order. It puts them in that heap's place, in its game, and changes no other heap. It accepts every winning move, which then leaves no winning reply.
-- `move_to_play` gives none exactly when no heap has a legal move, and `after` accepts the move that it gives. If the player to move wins, it's the first in the list of winning moves. Otherwise it's the stalling move that's described above.
-- The count, a page, `move_to_play` and `after` never panic, though a page of billions of moves runs out of memory.
+- `move_to_play` gives none exactly when no heap has a legal move, and `after` accepts the move that it gives. If the player to move wins, it's the first winning move. Otherwise it's the stalling move in "A move to play on every turn".
+- `winning_move_count`, `winning_moves`, `move_to_play` and `after` never panic.
 - If the heaps all have one pattern, its game's solver names the same winner, and gives the same moves in the same order.
 
 Where the proofs stop:
-- The solver's proofs are checked for games on Int pieces with any finite table of moves (proved.stet), for heap games, and for the demo's Cram. For your own game, put a claim on a function of yours that calls the solver, and the proofs that your claim relies on are checked. They take your `moves_of` as the rules, right or wrong.
-- The two that compare a heap game's solver with its pattern suppose that the moves of each heap, and of each smaller one, fit in a list.
-- None says that a call ends or that memory lasts, and only the one above says that a call doesn't panic.
-- They'd all hold if `pattern` always returned none.
+- No call is proved to end, to be quick or to fit in memory. A page of billions of moves runs out of memory.
+- Only those four calls on a position of heaps are proved never to panic.
+- Finding a pattern is only tested. The proofs say that a pattern is right if you get one.
+- The rules about a heap game's solver are for heaps that are small enough to have all their moves listed.
+- The solver is proved for heap games, for the demo's Cram, and for any finite table of moves on Int pieces (proved.stet). For your own game, put a claim on a function of yours that calls the solver, and `stet prove` checks the proofs that your claim relies on. They may fail if your `moves_of` could panic. They take it as the rules, right or wrong.
 
 ## What's only tested
 - That the search ends. Generated games, some of them hundreds of moves long, are compared with a plain solver, and small ones with playing them out in full.
-- That it gets to a cycle and refuses the game, even if other lines of play make new pieces forever.
+- That it gets to a cycle and refuses the game, even if other lines of play make new pieces forever. That has two known bugs, which REVIEWS.md shows: a game whose heaps can double may panic with an overflow, and one whose heaps can grow and have thousands of moves may take minutes to refuse.
 - That a long search stays cheap, by solving a deep game under a limit on memory and a wide one under a limit on time (test/search_cost.stet).
 - Which reason is given when a heap game's rules are refused.
 - That a pattern is found when there are enough terms, with the shortest period and the earliest start, and the exact `terms_checked`. Well-known games are compared with their published patterns. Every three-digit game, and generated ones with larger takes, are compared with trying each period and start.
