@@ -40,6 +40,25 @@ test "a take that hasn't come into play yet keeps a pattern from being proven" {
   expect HeapGame.subtraction([1, each(1000, Int.max_value())]).pattern(1000) is none
 }
 
+test "any game whose largest take is at least the terms allowed gets none at once" (
+  other_takes: List<u8>,
+  max_terms: Size,
+  excess: Size,
+) {
+  // Working out this many terms would take the test past its limit.
+  many_terms = max(max_terms, 1_000_000_000)
+  game = HeapGame.subtraction(other_takes.map(count => Int(count) + 1) + [many_terms + excess])
+  expect game.pattern(max_terms) is none
+  expect game.pattern(many_terms) is none
+}
+
+test "a large take's pattern is found with just enough terms" {
+  game = HeapGame.subtraction([1000])
+  expect game.pattern(3000) is none
+  pattern = game.pattern(3001) else panic("no pattern")
+  expect pattern.start == 0 and pattern.period == 2000 and pattern.terms_checked() == 3001
+}
+
 test "a game with no moves is all zeros" {
   pattern = HeapGame.subtraction([]).pattern(10) else panic("no pattern")
   expect pattern.start == 0 and pattern.cycle() == [0]
