@@ -63,7 +63,7 @@ In a long game, the search drops the moves of pieces that are far behind it, and
 
 Both ways to make a game fail with `InvalidRules` if the rules are malformed or allow a pass.
 
-By Guy and Smith's theorem, a pattern needs `max(start, 1) + period` terms, or twice that if heaps can split, plus the largest take. With splits, the time grows with the square of the terms: 0.127 needs 93,167 and takes a second, and 0.16 needs 509,622 and takes half a minute.
+By Guy and Smith's theorem, a pattern needs `max(start, 1) + period` terms, or twice that if heaps can split, plus the largest take. So if the largest take is `max_terms` or more, you get none at once. With splits, the time grows with the square of the terms: 0.127 needs 93,167 and takes a second, and 0.16 needs 509,622 and takes half a minute.
 
 ## Heaps of any size, from several games
 Once their patterns are proven, heap games can be played without a solver.

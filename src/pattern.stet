@@ -52,6 +52,9 @@ internal fn find(game: HeapGame, max_terms: Size) -> Pattern? {
   claim if result is some(pattern) { pattern.game == game and pattern.is_right_for(game.rules) }
   claim if result is some(pattern) { pattern.terms_checked() <= max_terms }
 
+  // Any guarantee needs more terms than the largest take.
+  if reach_of(game.rules).largest_take >= max_terms { return none }
+
   var terms = List<Value>()
   while terms.size < max_terms {
     // Terms cost far more than looking for a pattern does, so they're added an eighth at a time.
