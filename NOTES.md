@@ -1,7 +1,7 @@
 # Notes
 
 ## Open questions
-- How should a losing player stall when the largest heap's game doesn't let them take one counter and leave the rest whole? Dawson's chess only allows that from a heap of 1, and take 2 or 3 never does. The move that was asked for would be refused there (rule 9), yet one has to be given (rule 13). For now the player stalls in the largest heap that has any move, the first of equals. They take one counter as asked if that's legal, and otherwise make that heap's first move in the pages' order, which takes the fewest counters. Another choice would be to look for a smaller heap that can lose just one.
+None.
 
 ## Rules that must always hold
 1. A piece's number is the smallest that none of its moves leaves, whatever was asked before.
