@@ -1,7 +1,7 @@
 // A question that has no answer has to be turned down promptly, so each of these is asked under
 // limits on time and memory.
 
-import grundy { HeapGame }
+import grundy { HeapGame, Solver }
 import tasks { Limits }
 
 fn confirm_promptly(what: Str, is_right: concurrent fn() -> Bool) {
@@ -16,4 +16,39 @@ fn ask_for_patterns() {
   }
 }
 
-fn main() { ask_for_patterns() }
+// The cycle that the position is refused for, which is empty if it's answered.
+fn refusal<Piece: Key + Copy + Owned>(edit solver: Solver<Piece>, pieces: [Piece]) -> List<Piece> {
+  _ = solver.combined_value(pieces) catch repeats { return repeats.cycle }
+  []
+}
+
+// Take one or two counters, or refill a heap of 1 to 2. A negative piece gains one or two instead.
+fn refill(heap: Int) -> List<List<Int>> {
+  match heap {
+    -1 => [[0]]
+    0 => []
+    1 => [[0], [2]]
+    else => [[heap - heap.sign()], [heap - 2 * heap.sign()]]
+  }
+}
+
+fn refills_are_refused(heaps: [Int]) -> Bool {
+  var solver = Solver<Int>.new(refill)
+  for heap in heaps {
+    if (refusal(edit solver, [heap]).sorted() == [1, 2]) != (heap > 0) { return false }
+  }
+
+  values = [0, -100_000, -99_999].map(piece => solver.value(piece)) catch _ { return false }
+  values == [0, 1, 0] and refusal(edit solver, [-100_000, 7]).sorted() == [1, 2]
+}
+
+fn ask_for_tables() {
+  heaps = List.filled_by(100_001, heap => heap)
+  confirm_promptly("refills going up", () => refills_are_refused(heaps))
+  confirm_promptly("refills going down", () => refills_are_refused(heaps.reversed()))
+}
+
+fn main() {
+  ask_for_patterns()
+  ask_for_tables()
+}
