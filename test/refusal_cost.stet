@@ -48,7 +48,37 @@ fn ask_for_tables() {
   confirm_promptly("refills going down", () => refills_are_refused(heaps.reversed()))
 }
 
+// A move takes one of the counts, and heap 0 can pass. If `side_line` isn't 0, the first move from
+// each heap starts a line of that many negative pieces.
+fn pass_at_the_bottom(heap: Int, takes: [Int], side_line: Int) -> List<List<Int>> {
+  if heap < 0 {
+    return if heap == -side_line { [] } else { [[heap - 1]] }
+  }
+
+  var moves = takes.map(count => [max(heap - count, 0)].list())
+  if side_line > 0 { moves.insert(0, [-1]) }
+  moves
+}
+
+// A whole table should cost about as much as one search, wherever that search finds the cycle and
+// in whatever order the heaps come.
+fn ask_for_tables_of_every_kind() {
+  count = 50_000
+  for takes in [[1, 2], [2, 1], [7, 3]] {
+    for side_line in [0, 100, Int.max_value()] {
+      for stride in [1, -1, 101, -101, 30_011] {
+        confirm_promptly("takes {takes}, a line of {side_line} and a stride of {stride}", () => {
+          var solver = Solver<Int>.new(pass_at_the_bottom(_, takes, side_line))
+          heaps = List.filled_by(count, turn => (turn * stride).floor_mod(count))
+          heaps.all(heap => refusal(edit solver, [heap]) == [0])
+        })
+      }
+    }
+  }
+}
+
 fn main() {
   ask_for_patterns()
+  ask_for_tables_of_every_kind()
   ask_for_tables()
 }

@@ -94,6 +94,28 @@ test "a long game is only refused for a cycle that play reaches" (
   expect_plain_answers(stretched(games.any_rules(sketch), delays), sketch.size)
 }
 
+type Questions = List<games.MoveSketch> where it.size <= 12
+
+test "earlier questions never change whether a position is refused" (
+  sketch: games.Sketch,
+  delays: u64,
+  questions: Questions,
+) {
+  rules = stretched(games.any_rules(sketch), delays)
+  expected = plain_values(rules)
+  var solver = Solver<Int>.new(games.listed(_, rules))
+  for picks in questions {
+    position = picks.map(pick => Int(pick) % rules.size)
+    can_repeat = position.any(piece => not expected.has(piece))
+    _ = solver.combined_value(position) catch refusal {
+      expect can_repeat and is_real_cycle(rules, position, refusal.cycle)
+      continue
+    }
+
+    for piece in position { expect expected.get(piece) == solver.value(piece) }
+  }
+}
+
 test "a cycle is found through a piece that was forgotten and started over" {
   // Piece 3 waits for 0 before it goes on to 2, and then 2 and 1 lead to each other.
   expect_plain_answers(stretched([[[]], [[0], [2]], [[0, 1]], [[0], [2]]], delays: 0), count: 4)
