@@ -23,7 +23,7 @@ None.
 - A game that can repeat is refused when a question is asked, if a piece that can come back is reachable from the position asked about. The game's other positions are still answered.
 - A piece that comes back beside other pieces counts as a repeat, even though the whole position differs.
 - Winning moves come in the order of the pieces, and then of each piece's moves. Equal pieces each get their own, and a move that a game lists twice is reported twice.
-- If play can reach several cycles, a refusal names one of them, which needn't be the shortest.
+- If play can reach several cycles, a refusal names one of them, which needn't be the shortest. Which one, and the piece that it starts from, may depend on what was asked before.
 - A heap game lists its moves by the count taken, then by how many heaps they leave, and then from the least even split. It lists a split once, with the smaller heap first, and never leaves an empty heap.
 - A subtraction game's counts may be in any order, and one that's given twice counts once.
 - An octal code needs its point and a digit after it. The 0 before the point may be left out.

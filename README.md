@@ -42,7 +42,7 @@ A piece can be any value that could be a Map's key, and a position is a list of 
 | `solver.winning_moves(pieces)` | All the winning moves. Each has the piece's index `at`, its `choice` among that piece's moves, and the pieces that it `leaves`. |
 | `move.applied_to(pieces)` | The position after the move. |
 
-If play from the pieces that you ask about could bring a piece back, the call fails with `Repeats`, whose `cycle` shows how. That goes for games with endlessly many pieces too, such as one where a move may add a counter or take one, if memory lasts until the search gets to the cycle. The solver still answers for other positions.
+If play from the pieces that you ask about could bring a piece back, the call fails with `Repeats`, whose `cycle` shows how. That goes for games with endlessly many pieces too, such as one where a move may add a counter or take one, if memory lasts until the search gets to the cycle. The solver still answers for other positions. It also remembers the pieces that led to the cycle, and a later search stops at the first of them that it meets, so a table of refusals costs about as much as one.
 
 The solver visits every piece that play can reach, so make equal pieces compare as equal. It has no limit on its work. Rules that make new pieces forever and never bring one back, such as a heap that can shrink below zero, can't be told from a long game, and run until memory is gone.
 

@@ -1,28 +1,29 @@
 // Looks for a cycle among the pieces that are nearest to a position. The solver's own search goes
 // depth first, so one endless line of new pieces would keep it from ever getting to a cycle.
 
-import ./routes { leads_to_cycle }
+import ./refusals { Refusals }
+import ./routes { is_route, is_route_from }
 import ./solved { leads_to }
 import ./values { Value }
 
 // For each piece, some of those that its moves leave.
 type Links<Piece> = Map<Piece, List<Piece>>
 
-// If play can reach a cycle from the position, this finds one once `max_links` is large enough.
-internal fn find_cycle<Piece: Key + Copy + Owned>(
+// If play can reach a cycle from the position, this finds a route that goes round one, or ends at a
+// refused piece, once `max_links` is large enough.
+internal fn route_to_cycle<Piece: Key + Copy + Owned>(
   moves_of: pure fn(Piece) -> List<List<Piece>>,
   known: Map<Piece, Value>,
+  refused: Refusals<Piece>,
   position: [Piece],
   max_links: Size,
 ) -> List<Piece>? {
-  claim if result is some(cycle) {
-    any piece in position { leads_to_cycle(moves_of, piece, cycle) }
-  }
+  claim if result is some(route) { is_route_from(moves_of, position, route) }
 
   starts = position.first_items(max_links)
   var links = nearest_links(moves_of, known, starts, max_links)
   for start in starts {
-    if follow_links(moves_of, edit links, start) is some(cycle) { return cycle }
+    if follow_links(moves_of, refused, edit links, start) is some(route) { return route }
   }
 
   none
@@ -59,16 +60,17 @@ fn first_left<Piece: Key + Copy + Owned>(moves: [List<Piece>], limit: Size) -> L
   left
 }
 
-// Goes depth first until it meets a piece on its own path. It removes each link that it follows, so
-// none is followed twice, even from another start.
+// Goes depth first until it meets a piece on its own path, or a refused one. It removes each link
+// that it follows, so none is followed twice, even from another start.
 fn follow_links<Piece: Key + Copy + Owned>(
   moves_of: pure fn(Piece) -> List<List<Piece>>,
+  refused: Refusals<Piece>,
   edit links: Links<Piece>,
   start: Piece,
 ) -> List<Piece>? {
   proved require are_real(moves_of, links)
   claim are_real(moves_of, links)
-  claim if result is some(cycle) { leads_to_cycle(moves_of, start, cycle) }
+  claim if result is some(route) { route.first() == start and is_route(moves_of, route) }
 
   var path = Set<Piece>()
   path.add(start)
@@ -79,11 +81,7 @@ fn follow_links<Piece: Key + Copy + Owned>(
 
     piece = path.key_at(path.size - 1)
     if edit links.get(piece) is some(untried) and untried.pop() is some(next) {
-      if path.position(next) is some(at) {
-        proof routes.closes_a_cycle(moves_of, path.keys(), at)
-        return path.keys()[at..]
-      }
-
+      if path.has(next) or refused.has(next) { return path.keys() + [next] }
       path.add(next)
     } else {
       path.swap_remove(piece)

@@ -33,14 +33,26 @@ pub spec fn is_cycle<Piece: Key + Copy>(
     and is_route(moves_of, cycle)
 }
 
+// A plain list has a largest size, and two routes have to join into one however long they are.
+spec data Route<Piece> { pieces: List<Piece> }
+
 pub spec fn can_reach<Piece: Key + Copy>(
   moves_of: fn(Piece) -> List<List<Piece>>,
   start: Piece,
   end: Piece,
 ) -> Bool {
-  any route: List<Piece> {
-    route.first() == start and route.last() == end and is_route(moves_of, route)
-  }
+  any route: Route<Piece> { connects(moves_of, route, start, end) }
+}
+
+spec fn connects<Piece: Key + Copy>(
+  moves_of: fn(Piece) -> List<List<Piece>>,
+  route: Route<Piece>,
+  start: Piece,
+  end: Piece,
+) -> Bool {
+  opaque
+
+  route.pieces.first() == start and route.pieces.last() == end and is_route(moves_of, route.pieces)
 }
 
 // Each piece but the last has a move that leaves the next.
@@ -51,24 +63,66 @@ pub spec fn is_route<Piece: Key + Copy>(
   every i in 1..route.size { leads_to(moves_of(route[i - 1]), route[i]) }
 }
 
+internal spec fn is_route_from<Piece: Key + Copy>(
+  moves_of: fn(Piece) -> List<List<Piece>>,
+  position: [Piece],
+  route: [Piece],
+) -> Bool {
+  route.size > 0 and position.has(route[0]) and is_route(moves_of, route)
+}
+
 internal proof fn closes_a_cycle<Piece: Key + Copy>(
   moves_of: fn(Piece) -> List<List<Piece>>,
   route: List<Piece>,
-  at: Int,
+  first: Int,
+  again: Int,
 ) {
-  require 0 <= at < route.size <= 1 << 48, is_route(moves_of, route)
-  require leads_to(moves_of(route[route.size - 1]), route[at])
-  claim leads_to_cycle(moves_of, route[0], route[at..])
+  require 0 <= first < again < route.size, is_route(moves_of, route), route[first] == route[again]
+  claim leads_to_cycle(moves_of, route[again], route[first..again])
 
-  reaches_its_end(moves_of, route[..=at])
+  reaches_its_end(moves_of, route[first..=first])
+}
+
+internal proof fn leads_on_to_cycle<Piece: Key + Copy>(
+  moves_of: fn(Piece) -> List<List<Piece>>,
+  route: List<Piece>,
+  earlier: Int,
+  later: Int,
+  cycle: [Piece],
+) {
+  require 0 <= earlier <= later < route.size, is_route(moves_of, route)
+  require leads_to_cycle(moves_of, route[later], cycle)
+  claim leads_to_cycle(moves_of, route[earlier], cycle)
+
+  reaches_from_earlier(moves_of, route, earlier, later, cycle[0])
+}
+
+proof fn reaches_from_earlier<Piece: Key + Copy>(
+  moves_of: fn(Piece) -> List<List<Piece>>,
+  route: List<Piece>,
+  earlier: Int,
+  later: Int,
+  end: Piece,
+) {
+  require 0 <= earlier <= later < route.size, is_route(moves_of, route)
+  require can_reach(moves_of, route[later], end)
+  claim can_reach(moves_of, route[earlier], end)
+
+  prove every rest: Route<Piece> {
+    if connects(moves_of, rest, route[later], end) { can_reach(moves_of, route[earlier], end) }
+  } by {
+    reaches_its_end(moves_of, route[earlier..later] + rest.pieces)
+  }
 }
 
 proof fn reaches_its_end<Piece: Key + Copy>(
   moves_of: fn(Piece) -> List<List<Piece>>,
   route: List<Piece>,
 ) {
-  require 0 < route.size <= 1 << 48, is_route(moves_of, route)
+  require route.size > 0, is_route(moves_of, route)
   claim can_reach(moves_of, route[0], route[route.size - 1])
+
+  prove connects(moves_of, Route { pieces: route }, route[0], route[route.size - 1])
 }
 
 internal proof fn solved_never_repeats<Piece: Key + Copy>(
@@ -107,13 +161,19 @@ internal proof fn falling_never_repeats<Piece: Key + Copy>(
   require always_falls(moves_of, height), height(start) >= 0
   claim never_repeats(moves_of, start)
 
-  prove every route: List<Piece> {
-    if route.size > 0 and is_route(moves_of, route) and height(route[0]) >= 0 {
-      0 <= height(route[route.size - 1]) <= height(route[0])
+  prove every route: Route<Piece> {
+    every end: Piece {
+      if connects(moves_of, route, start, end) { height(end) >= 0 }
     }
   } by {
     // By induction along the route.
-    a_route_falls(moves_of, height, route, route.size - 1)
+    a_route_falls(moves_of, height, route.pieces, route.pieces.size - 1)
+  }
+
+  prove every cycle: List<Piece> {
+    if is_cycle(moves_of, cycle) { height(cycle[0]) < 0 }
+  } by {
+    if height(cycle[0]) >= 0 { a_route_falls(moves_of, height, cycle, cycle.size - 1) }
   }
 }
 

@@ -2,6 +2,7 @@
 
 import ./nearby
 import ./perfect_play { can_win }
+import ./refusals { Refusals }
 import ./routes { leads_to_cycle, never_repeats }
 import ./solved {
   has_all, is_solved, is_zero, replaced, only_grew, stays_solved, total, total_is_kept,
@@ -9,13 +10,17 @@ import ./solved {
 import ./values { Value, smallest_missing }
 import ./visit { Visit, finishing_solves, stays_right }
 
-// Solves one game. Keep it between questions, since it remembers every value that it has found.
+// Solves one game. Keep it between questions, since it remembers the values and cycles that it
+// finds.
 pub type Solver<Piece: Key + Copy + Owned> {
   internal readonly moves_of: fn(Piece) -> List<List<Piece>>,
   internal readonly known: Map<Piece, Value>,
+  refused: Refusals<Piece>,
 }
   // Every value that it remembers is right, and no piece that has one can come back.
   claim every piece, _ in @known { is_solved(@known, piece, @moves_of(piece)) }
+  // Every cycle that it remembers for a piece is real, and play can reach it from that piece.
+  claim refusals.are_real(@moves_of, @refused)
   // It goes on playing the game that it was given.
   claim every method { identical(@moves_of, old @moves_of) }
   // It never forgets a value.
@@ -57,7 +62,7 @@ Repeats<Piece> is Shown {
 pub fn Solver.new(take moves_of: fn(Piece) -> List<List<Piece>>) -> Solver<Piece> {
   claim identical(result.moves_of, moves_of)
 
-  Solver { moves_of, known: Map() }
+  Solver { moves_of, known: Map(), refused: Map() }
 }
 
 // A piece's Sprague-Grundy number: the smallest combined value that none of its moves leaves.
@@ -245,6 +250,8 @@ fn Solver.explore(edit self, start: Piece, position: [Piece]) fails Repeats<Piec
 
   claim if succeeds { @known.has(start) }
 
+  if @refused.get(start) is some(cycle) { fail Repeats { cycle: cycle.value } }
+
   // The pieces that are waiting for a value, in order. Each is left by a move of the one before.
   var path = Map<Piece, Visit<Piece>?>()
   path[start] = Visit { moves: @moves_of(start) }
@@ -269,17 +276,17 @@ fn Solver.explore(edit self, start: Piece, position: [Piece]) fails Repeats<Piec
     }
 
     if visit.advance(@known) is some(next) {
-      if path.position(next) is some(at) {
-        proof routes.closes_a_cycle(@moves_of, path.keys(), at)
-        fail Repeats { cycle: path.keys()[at..] }
+      if path.has(next) or @refused.has(next) {
+        fail Repeats { cycle: refusals.remember(@moves_of, edit @refused, path.keys() + [next]) }
       }
 
       // This line of play may never end, so look around each time that the search has doubled. An
       // eighth as many links as pieces keeps that cheap.
       pieces_met += 1
       if pieces_met.is_power_of_two()
-          and nearby.find_cycle(@moves_of, @known, position, pieces_met / 8) is some(cycle) {
-        fail Repeats { cycle }
+          and nearby.route_to_cycle(@moves_of, @known, @refused, position, pieces_met / 8)
+            is some(route) {
+        fail Repeats { cycle: refusals.remember(@moves_of, edit @refused, route) }
       }
 
       if last >= recent_visits { forget(edit path.value_at(last - recent_visits)) }

@@ -25,7 +25,7 @@ test "a refusal names just the cycle, and the solver still works afterward" {
   expect solver.value(0) fails Repeats { cycle: [1, 2] }
   expect solver.value(3) == 1
   expect solver.value(0) fails Repeats { cycle: [1, 2] }
-  expect solver.value(2) fails Repeats { cycle: [2, 1] }
+  expect solver.value(2) fails Repeats { cycle: [1, 2] }
 }
 
 test "a long cycle is named in full" {
