@@ -1,12 +1,21 @@
 // Runs games that are too large for the ordinary tests.
 
-import grundy { HeapGame, HeapSize }
+import grundy { HeapGame, HeapSize, Solver }
 
 fn confirm(is_true: Bool, what: Str) {
   if not is_true { panic("wrong answer for {what}") }
 }
 
+// Double the heap or add a counter, without passing a million.
+fn double_or_add(heap: HeapSize) -> List<List<HeapSize>> {
+  [heap * 2, heap + 1].filter(next => next <= 1_000_000).map(next => [HeapSize(next)].list())
+}
+
 fn main() {
+  var growing = Solver<HeapSize>.new(double_or_add)
+  first_values = List.filled_by(8, index => growing.value(index + 1))
+  confirm(first_values == [0, 1, 0, 2, 0, 2, 0, 1], "a game that grows quickly but ends")
+
   var long_game = HeapGame.subtraction([1, 2, 3]).solver()
   confirm(long_game.value(1_000_001) == 1, "a game of a million moves")
 

@@ -77,7 +77,72 @@ fn ask_for_tables_of_every_kind() {
   }
 }
 
+// Whether a new solver names a real cycle. In these games, play can reach every piece that has one.
+fn is_refused<Piece: Key + Copy + Owned>(
+  take moves_of: fn(Piece) -> List<List<Piece>>,
+  pieces: [Piece],
+) -> Bool {
+  var solver = Solver<Piece>.new(moves_of)
+  cycle = refusal(edit solver, pieces)
+  for at, piece in cycle {
+    if not moves_of(piece).any(leaves => leaves.has(cycle[(at + 1) % cycle.size])) { return false }
+  }
+
+  not cycle.is_empty()
+}
+
+// Each of these games lists one of its moves at the index that it's given, or last.
+fn with_move<Piece: Owned>(
+  take moves: List<List<Piece>>,
+  at: Size,
+  take left: Piece,
+) -> List<List<Piece>> {
+  moves.insert(min(at, moves.size), [left])
+  moves
+}
+
+fn put_or_take(heap: Int, at: Size) -> List<List<Int>> {
+  square = heap.isqrt() * heap.isqrt()
+  if heap == 0 { [] } else { with_move([[heap - square]], at, heap + square) }
+}
+
+fn double_or_take(heap: Int, at: Size) -> List<List<Int>> {
+  if heap == 0 { [] } else { with_move([[heap - 1]], at, heap * 2) }
+}
+
+fn add_or_erase(word: Text, at: Size) -> List<List<Text>> {
+  adds = "abcdefghijklmnopqrstuvwxyz".char_list().map(letter => ["{word}{letter}"].list())
+  if word.size < 3 { adds } else { with_move(adds, at, word[..word.size - 3]) }
+}
+
+fn add_or_take_any(heap: Int, at: Size) -> List<List<Int>> {
+  with_move(List.filled_by(heap, left => [left].list()), at, heap + 1)
+}
+
+fn ask_about_endless_games() {
+  for at in 0..2 {
+    confirm_promptly("put or take a square", () => {
+      List.filled_by(100, n => n + 1).all(heap => is_refused(put_or_take(_, at), [heap]))
+    })
+
+    confirm_promptly("double or take one", () => {
+      List.filled_by(10, n => n + 1).all(heap => is_refused(double_or_take(_, at), [heap]))
+    })
+  }
+
+  for at in [26, 0, 13] {
+    confirm_promptly("the word game", () => is_refused<Text>(add_or_erase(_, at), ["cat"]))
+  }
+
+  for heap in [5000, 10_000] {
+    for at in [0, 1 << 56] {
+      confirm_promptly("add one or take any", () => is_refused(add_or_take_any(_, at), [heap]))
+    }
+  }
+}
+
 fn main() {
+  ask_about_endless_games()
   ask_for_patterns()
   ask_for_tables_of_every_kind()
   ask_for_tables()
