@@ -17,6 +17,9 @@ None.
 11. No answer about a position of heaps takes time or memory that keeps growing with the heaps' sizes or the number of moves skipped.
 12. If I can win, the move that I'm given to play wins.
 13. I'm given a move to play unless the game is over, and the position accepts it.
+14. A position with a cycle near it is refused promptly, however its moves are ordered. README.md says what's near.
+15. A position is only refused for a real cycle that play can reach from it, whatever I asked before.
+16. A pattern is found whenever the terms that I allow guarantee it.
 
 ## Other rules
 - "Heap games with limited takes" are the finite octal games: a move takes one of a fixed list of counts from one heap, and may be allowed to split what's left in two.

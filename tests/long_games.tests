@@ -4,7 +4,7 @@
 import grundy { Repeats, Solver, Value }
 import ./games
 
-type Rules = List<List<List<Int>>>
+pub type Rules = List<List<List<Int>>>
 
 // Makes some of the pieces that a move leaves appear only after 40 forced moves.
 fn stretched(take rules: Rules, delays: u64) -> Rules {
@@ -28,7 +28,7 @@ fn stretched(take rules: Rules, delays: u64) -> Rules {
 
 // Gives a value to each piece whose moves all have one, until none is left that can get one. Play
 // can go on forever from the rest.
-fn plain_values(rules: Rules) -> Map<Int, Value> {
+pub fn plain_values(rules: Rules) -> Map<Int, Value> {
   var values = Map<Int, Value>()
   loop {
     solved_before = values.size
@@ -60,7 +60,7 @@ fn reachable(rules: Rules, start: Int) -> Set<Int> {
   seen
 }
 
-fn is_real_cycle(rules: Rules, position: [Int], cycle: [Int]) -> Bool {
+pub fn is_real_cycle(rules: Rules, position: [Int], cycle: [Int]) -> Bool {
   for at, member in cycle {
     if not rules[member].any(leaves => leaves.has(cycle[(at + 1) % cycle.size])) { return false }
   }
