@@ -1,5 +1,5 @@
-// Looks for a cycle among the pieces that are nearest to a position. The solver's own search goes
-// depth first, so one endless line of new pieces would keep it from ever getting to a cycle.
+// Looks for a cycle among the pieces that are nearest to a position. Unlike a Horizon, it can be
+// sent to any distance, but what it gets to depends on the order of the moves.
 
 import ./refusals { Refusals }
 import ./routes { is_route, is_route_from }

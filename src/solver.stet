@@ -1,6 +1,6 @@
 // Works out the values of a game's pieces, remembers them, and plays by them.
 
-import ./nearby
+import ./lookout { Lookout }
 import ./perfect_play { can_win }
 import ./refusals { Refusals }
 import ./routes { leads_to_cycle, never_repeats }
@@ -71,7 +71,11 @@ pub fn Solver.value(edit self, piece: Piece) -> Value fails Repeats<Piece> {
   claim if succeeds { never_repeats(@moves_of, piece) }
   claim if succeeds { @known.get(piece) == result }
 
-  if not @known.has(piece) { @explore(piece, [piece]) }
+  if not @known.has(piece) {
+    var lookout = Lookout<Piece>.new()
+    @explore([piece], 0, edit lookout)
+  }
+
   proof routes.solved_never_repeats(@moves_of, @known, piece)
   @known[piece]
 }
@@ -88,10 +92,13 @@ pub fn Solver.combined_value(edit self, pieces: [Piece]) -> Value fails Repeats<
 
   claim if succeeds { has_all(@known, pieces) and result == total(@known, pieces) }
 
-  var combined: Value = 0
+  var combined: Value = 0, lookout = Lookout<Piece>.new()
   for at, piece in pieces {
+    invariant lookout.is_around(@moves_of, pieces, at)
+
     spec before = @known
-    if not @known.has(piece) { @explore(piece, pieces[at..]) }
+    if not @known.has(piece) { @explore(pieces, at, edit lookout) }
+    lookout.finish_piece()
     combined ^= @known[piece]
     proof routes.solved_never_repeats(@moves_of, @known, piece)
     proof total_is_kept(before, @known, pieces[..at])
@@ -240,23 +247,28 @@ fn combine<Piece: Key + Copy>(known: Map<Piece, Value>, pieces: [Piece]) -> Valu
   combined
 }
 
-// Finds the value of a new piece, and of all that it leads to. The search keeps its own stack, as a
-// game can last for millions of moves. It may refuse a cycle from any piece of the position.
-fn Solver.explore(edit self, start: Piece, position: [Piece]) fails Repeats<Piece> {
-  proved require not @known.has(start) and position.has(start)
+// Finds the value of the new piece at an index, and of all that it leads to. The search keeps its
+// own stack, as a game can last for millions of moves. It may refuse a cycle from any piece of the
+// position.
+fn Solver.explore(edit self, position: [Piece], at: Size, edit lookout: Lookout<Piece>)
+    fails Repeats<Piece> {
+  proved require at < position.size and not @known.has(position[at])
+  proved require lookout.is_around(@moves_of, position, at)
+  claim lookout.is_around(@moves_of, position, at)
   claim if fails Repeats { cycle } {
     any piece in position { leads_to_cycle(@moves_of, piece, cycle) }
   }
 
-  claim if succeeds { @known.has(start) }
+  claim if succeeds { @known.has(position[at]) }
 
+  start = position[at]
   if @refused.get(start) is some(cycle) { fail Repeats { cycle: cycle.value } }
 
   // The pieces that are waiting for a value, in order. Each is left by a move of the one before.
   var path = Map<Piece, Visit<Piece>?>()
   path[start] = Visit { moves: @moves_of(start) }
-  var pieces_met = 1
   while not path.is_empty() {
+    invariant lookout.is_around(@moves_of, position, at)
     invariant only_grew(old @known, @known)
     invariant every piece, _ in @known { is_solved(@known, piece, @moves_of(piece)) }
     invariant if path.is_empty() { @known.has(start) } else { path.key_at(0) == start }
@@ -280,12 +292,8 @@ fn Solver.explore(edit self, start: Piece, position: [Piece]) fails Repeats<Piec
         fail Repeats { cycle: refusals.remember(@moves_of, edit @refused, path.keys() + [next]) }
       }
 
-      // This line of play may never end, so look around each time that the search has doubled. An
-      // eighth as many links as pieces keeps that cheap.
-      pieces_met += 1
-      if pieces_met.is_power_of_two()
-          and nearby.route_to_cycle(@moves_of, @known, @refused, position, pieces_met / 8)
-            is some(route) {
+      // This line of play may never end, so look for a closer cycle before following it.
+      if lookout.route_to_cycle(@moves_of, @known, @refused, position, at, next) is some(route) {
         fail Repeats { cycle: refusals.remember(@moves_of, edit @refused, route) }
       }
 

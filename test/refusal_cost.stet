@@ -122,7 +122,9 @@ fn add_or_take_any(heap: Int, at: Size) -> List<List<Int>> {
 fn ask_about_endless_games() {
   for at in 0..2 {
     confirm_promptly("put or take a square", () => {
-      List.filled_by(100, n => n + 1).all(heap => is_refused(put_or_take(_, at), [heap]))
+      var solver = Solver<Int>.new(put_or_take(_, at))
+      (solver.value(0) catch _ { return false }) == 0
+        and List.filled_by(100, n => n + 1).all(heap => is_refused(put_or_take(_, at), [heap]))
     })
 
     confirm_promptly("double or take one", () => {
@@ -132,6 +134,7 @@ fn ask_about_endless_games() {
 
   for at in [26, 0, 13] {
     confirm_promptly("the word game", () => is_refused<Text>(add_or_erase(_, at), ["cat"]))
+    confirm_promptly("two words", () => is_refused<Text>(add_or_erase(_, at), ["cat", "dog"]))
   }
 
   for heap in [5000, 10_000] {

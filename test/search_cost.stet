@@ -23,6 +23,13 @@ fn fan_of_chains(piece: Piece) -> List<List<Piece>> {
   }
 }
 
+// Like Nim, but each length's first move goes to a side piece of its own, so the search has to look
+// for a cycle among all of the lengths before it can solve any.
+fn nim_with_side_pieces(piece: Piece) -> List<List<Piece>> {
+  (1, length) = piece else return []
+  List.filled_by(length + 1, taken => [(min(taken, 1), length - taken)].list())
+}
+
 fn count_winning_moves(
   limits: Limits,
   take moves_of: fn(Piece) -> List<List<Piece>>,
@@ -38,6 +45,11 @@ fn main() {
   // This needs about 3 MB. Holding every piece's moves takes 200 MB.
   if count_winning_moves(Limits { memory: 8 << 20 }, wide_chain, (1, 5001)) != 1000 {
     panic("wrong answer for the wide chain")
+  }
+
+  // Holding all the links between these pieces would take 100 MB.
+  if count_winning_moves(Limits { memory: 16 << 20 }, nim_with_side_pieces, (1, 5000)) != 1 {
+    panic("wrong answer for Nim with side pieces")
   }
 
   // This takes under a second. Listing the fan's moves again for each chain takes minutes.

@@ -37,7 +37,7 @@ fn has_cycle_among(take rules: Rules, pieces: Set<Int>) -> Bool {
 
 // Most moves lead a little lower, and a few lead back up.
 fn drawn_rules(edit rng: random.Rng) -> Rules {
-  width = 2 + rng.below(6)
+  width = [2, 3, 4, 5, 6, 7, 20, 40][rng.below(8)]
   List.filled_by(60, piece => {
     List.filled_by(min(piece, 1 + rng.below(width)), _ => {
       List.filled_by(1 + rng.below(2), _ => {
