@@ -1,7 +1,7 @@
 # Notes
 
 ## Open questions
-None.
+- How much speed may games that end give up, so that near cycles are refused in any order of moves (rule 14)? They were to keep all of it. But a solver can't tell that a game ends before it has looked, so it has to list the near pieces' moves again or hold them all in memory. For now it lists them again, and "near" is kept small. Large games are unchanged, and a game that's mostly near took up to 1.8 times as long in those measured. The limits are the table `most_pieces` in src/horizon.stet.
 
 ## Rules that must always hold
 1. A piece's number is the smallest that none of its moves leaves, whatever was asked before.

@@ -42,11 +42,25 @@ A piece can be any value that could be a Map's key, and a position is a list of 
 | `solver.winning_moves(pieces)` | All the winning moves. Each has the piece's index `at`, its `choice` among that piece's moves, and the pieces that it `leaves`. |
 | `move.applied_to(pieces)` | The position after the move. |
 
-If play from the pieces that you ask about could bring a piece back, the call fails with `Repeats`, whose `cycle` shows how. That goes for games with endlessly many pieces too, such as one where a move may add a counter or take one, if memory lasts until the search gets to the cycle. The solver still answers for other positions. It also remembers the pieces that led to the cycle, and a later search stops at the first of them that it meets, so a table of refusals costs about as much as one.
+If play from the pieces that you ask about could bring a piece back, the call fails with `Repeats`, whose `cycle` shows how. That's prompt if the cycle is near (see below), even in a game with endlessly many pieces. The solver still answers for other positions. It also remembers the pieces that led to the cycle, and a later search stops at the first of them that it meets, so a table of refusals costs about as much as one.
 
 The solver visits every piece that play can reach, so make equal pieces compare as equal. It has no limit on its work. Rules that make new pieces forever and never bring one back, such as a heap that can shrink below zero, can't be told from a long game, and run until memory is gone.
 
 In a long game, the search drops the moves of pieces that are far behind it, and lists them again when it gets back. It does that once for each piece, so it saves no memory in a game where every piece along the way first leads down a long side line. There, 5,000 pieces with 1,000 moves each take 210 MB.
+
+### How near a cycle has to be
+A cycle near the position is refused promptly, in whatever order the moves are listed. Its *distance* is the fewest moves that it takes to reach its farthest piece from the position. It's *near* if that distance is short, and play can't reach too many different pieces within it:
+
+| Distance | Most pieces within it, counting the position's own |
+|-|-|
+| Up to 3 moves | 20,000 |
+| Up to 10 moves | 1,000 |
+
+The solver then refuses without asking for the moves of any piece that's farther away, so it doesn't matter how fast the game grows out there. It takes about as long as listing the near pieces' moves a few times. A word that comes back in four moves, with 27 to choose from each time, is near. So is a heap of 10,000 that may gain a counter or lose any number. If a cycle is near one piece, but the position's others bring the count too high, it's refused once the pieces before that one are solved.
+
+Beyond that, the solver follows each piece's first move as far as it goes, and looks around more widely as it does. It finds any cycle in the end, if it gets that far. But depending on the order of the moves, it may first take a very long time, run out of memory, or ask about a piece so large that your `moves_of` panics. For example, where a move doubles a heap or takes one counter, heaps up to 20 have a near cycle, and a heap of 21 may overflow. It helps to list the moves that shrink a piece first.
+
+A game that ends pays for this by having some near pieces' moves listed again. You won't notice that in Nim, Kayles or a game with far more pieces than those limits. Cram on 3 by 6 and Grundy's game from 6,000 are nearly all near, and spend about two fifths of their time on it.
 
 ## Heap games with limited takes
 | Call | What it gives |
@@ -132,7 +146,7 @@ For a solver:
 - The winner is `:second` exactly when the combined value is zero, which is exactly when there's no winning move.
 - The winner really can force a win in a finite number of moves, and the other player can't. A move is reported exactly when whoever makes it can then force a win. That's the Sprague-Grundy theorem, which src/perfect_play.stet proves.
 - A position from which a piece can come back never gets a value, a winner or moves. It isn't proved to get a refusal.
-- The cycle in a refusal is a real one that play can reach from the position.
+- The cycle in a refusal is a real one that play can reach from the position, whatever was asked before.
 
 For a heap game:
 - It allows exactly the moves that your counts or your octal code describe. Those are refused exactly when they're malformed, have a negative count or allow a pass.
@@ -160,8 +174,10 @@ Where the proofs stop:
 
 ## What's only tested
 - That the search ends. Generated games, some of them hundreds of moves long, are compared with a plain solver, and small ones with playing them out in full.
-- That it gets to a cycle and refuses the game, even if other lines of play make new pieces forever. That has two known bugs, which REVIEWS.md shows: a game whose heaps can double may panic with an overflow, and one whose heaps can grow and have thousands of moves may take minutes to refuse.
-- That a long search stays cheap, by solving a deep game under a limit on memory and a wide one under a limit on time (test/search_cost.stet).
+- That it gets to a cycle and refuses the game, even if other lines of play make new pieces forever.
+- That a near cycle is refused promptly. Generated games with shuffled moves, and games at the very limits, panic if the search goes past the cycle (tests/near_cycles.tests).
+- That several endless games with a near cycle, tables of refusals, and a pattern whose largest take is out of reach each take under 10 s and 1 GB (test/refusal_cost.stet).
+- That a long search stays cheap, by solving two deep games under a limit on memory and a wide one under a limit on time (test/search_cost.stet).
 - Which reason is given when a heap game's rules are refused.
 - That a pattern is found when there are enough terms, with the shortest period and the earliest start, and the exact `terms_checked`. Well-known games are compared with their published patterns. Every three-digit game, and generated ones with larger takes, are compared with trying each period and start.
 - That a position of several different games agrees with a solver. Generated ones with heaps of up to 255 are compared, page by page.

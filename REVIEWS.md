@@ -1,4 +1,5 @@
 # Reviews
+Bugs 1 to 4 below have since been fixed, and `pattern` now gives none at once for a take that's out of reach. The owner has left the other behavior as it is.
 
 ## 2027-01-08, of commit 4660ec7
 Two bugs, both in refusing a game that can repeat. I found no wrong value, winner, move or pattern.
