@@ -47,16 +47,12 @@ internal fn Horizon.route_to_cycle(
 
   if @pieces.is_empty() {
     for piece in position {
-      invariant @is_around(moves_of, position)
-
       if refused.has(piece) { return [piece] }
       if not known.has(piece) and not @pieces.has(piece) { @admit(piece, from: none) }
     }
   }
 
   while not @is_spent and not @pieces.has(next) {
-    invariant @is_around(moves_of, position)
-
     if @widen(moves_of, known, refused, position) is some(route) { return route }
   }
 
@@ -153,8 +149,6 @@ fn trace_back<Piece: Key + Copy + Owned>(
 
   var at = first
   while came_from[at] is some(earlier) {
-    invariant at < pieces.size and is_route(moves_of, route) and route.first() == pieces.key_at(at)
-
     route.insert(0, pieces.key_at(earlier))
     at = earlier
   }

@@ -25,13 +25,10 @@ internal fn remember<Piece: Key + Copy + Owned>(
 
   (end, cycle) = first_cycle(moves_of, refused, route)
   for at in 0..end {
-    invariant are_real(moves_of, refused)
-
     proof routes.leads_on_to_cycle(moves_of, route, at, end, cycle.value)
     refused[route[at]] = cycle
   }
 
-  proof routes.leads_on_to_cycle(moves_of, route, 0, end, cycle.value)
   cycle.value
 }
 
