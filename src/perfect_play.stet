@@ -99,11 +99,30 @@ proof fn zero_decides_within<Piece: Key + Copy>(
     }
   }
 
-  if combined != 0 {
+  if combined == 0 {
+    // Without this step the search is so long that it can fail in a project that imports this one.
+    prove every at, piece in pieces {
+      every leaves in moves_of(piece) {
+        turns <= 0 or not can_win_within(moves_of, replaced(pieces, at, leaves), :second, turns - 1)
+      }
+    } by {
+      prove total(known, leaves) != known[piece]  // No move keeps a piece's value.
+    }
+  } else {
     spec lowered = pieces[solved.piece_to_lower(known, pieces, combined)]
     solved.some_piece_can_be_lowered(known, pieces, combined)
-    prove solved.can_leave(known, moves_of(lowered), combined ^ known[lowered])
+    can_leave_smaller(known, lowered, moves_of(lowered), combined ^ known[lowered])
   }
+}
+
+proof fn can_leave_smaller<Piece: Key + Copy>(
+  known: Map<Piece, Value>,
+  piece: Piece,
+  moves: [List<Piece>],
+  smaller: Value,
+) {
+  require is_solved(known, piece, moves), smaller < known[piece]
+  claim solved.can_leave(known, moves, smaller)
 }
 
 // The player whom the combined value is against can't win, and the other can if there's time.
