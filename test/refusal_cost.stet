@@ -128,7 +128,7 @@ fn ask_about_endless_games() {
     })
 
     confirm_promptly("double or take one", () => {
-      List.filled_by(10, n => n + 1).all(heap => is_refused(double_or_take(_, at), [heap]))
+      List.filled_by(20, n => n + 1).all(heap => is_refused(double_or_take(_, at), [heap]))
     })
   }
 
@@ -144,7 +144,29 @@ fn ask_about_endless_games() {
   }
 }
 
+// A negative piece can only pass, and any other is a Nim heap.
+fn nim_or_pass(piece: Int) -> List<List<Int>> {
+  if piece < 0 { [[piece]] } else { List.filled_by(piece, left => [left].list()) }
+}
+
+// Solving the heap first would take minutes.
+fn ask_about_a_pass_after_a_large_heap() {
+  message = tasks.isolated(limits: Limits { cpu: :total(1s) }, () => {
+    var solver = Solver<Int>.new(nim_or_pass)
+    _ = solver.combined_value([200_000, -1]) catch repeats {
+      if repeats.cycle == [-1] { return "{repeats}" }
+    }
+
+    ""
+  })
+
+  if message != "the game can repeat: a piece comes back after 1 move" {
+    panic("wrong answer for a pass after a large heap")
+  }
+}
+
 fn main() {
+  ask_about_a_pass_after_a_large_heap()
   ask_about_endless_games()
   ask_for_patterns()
   ask_for_tables_of_every_kind()

@@ -39,6 +39,14 @@ test "a malformed code is refused" {
   expect HeapGame.octal(code) fails :not_an_octal_code
 }
 
+test "rules that are refused say why" {
+  expect HeapGame.subtraction([0]) fails reason
+    and "{reason}" == "the game can repeat: a move may take nothing and split nothing"
+  expect HeapGame.subtraction([-2]) fails reason and "{reason}" == "a move can't take -2 counters"
+  expect HeapGame.octal("0.8") fails reason
+    and "{reason}" == "an octal code looks like 0.77, with digits from 0 to 7"
+}
+
 test "the code 0.77 is Kayles" {
   var from_code = HeapGame.octal("0.77").solver(), by_hand = Solver<Int>.new(games.kayles)
   for row in 0..100 { expect from_code.value(row) == by_hand.value(row) }

@@ -39,6 +39,14 @@ test "an index that isn't there is refused" {
   expect HeapPosition.new([]).after(0, []) fails :no_such_heap
 }
 
+test "a move that's refused says why" {
+  position = heaps_of("0.77", [5])
+  expect position.after(1, [4]) fails reason
+    and "{reason}" == "the position has no heap at that index"
+  expect position.after(0, [1]) fails reason
+    and "{reason}" == "that heap's game has no move that leaves those sizes"
+}
+
 test "the largest heap can be split" {
   expect sizes(heaps_of("4.3", [largest]).after(0, [largest - 1, 1])) == [largest - 1, 1]
 }

@@ -20,6 +20,29 @@ test "each of several equal pieces gets its own move" {
   expect solver.winning_moves([7, 7, 7]).map(move => move.at) == [0, 1, 2]
 }
 
+test "a move that's listed twice is reported twice" {
+  rules: List<List<List<Int>>> = [[[], []]]
+  var solver = Solver<Int>.new(games.listed(_, rules))
+  expect solver.winning_moves([0])
+    == [Move<Int> { at: 0, choice: 0, leaves: [] }, Move<Int> { at: 0, choice: 1, leaves: [] }]
+}
+
+fn split_unevenly(heap: Int) -> List<List<Int>> {
+  var moves = List<List<Int>>()
+  for smaller in 1..(heap + 1) / 2 { moves.push([smaller, heap - smaller]) }
+  moves
+}
+
+test "Grundy's game has its published values, and two winning moves from 8 and 13" {
+  var solver = Solver<Int>.new(split_unevenly)
+  expect List.filled_by(14, heap => solver.value(heap))
+    == [0, 0, 0, 1, 0, 2, 1, 0, 2, 1, 0, 2, 1, 3]
+  expect solver.winning_moves([8, 13]) == [
+    Move<Int> { at: 0, choice: 2, leaves: [3, 5] },
+    Move<Int> { at: 1, choice: 1, leaves: [2, 11] },
+  ]
+}
+
 test "a move that raises a piece's value can win too" {
   var solver = Solver<Int>.new(games.take_up_to(_, 3))
   expect solver.winning_moves([4, 1]).map(move => move.applied_to([4, 1])) == [[1, 1], [4, 0]]

@@ -44,6 +44,11 @@ test "a count that doesn't fit fails, and the other questions are still answered
   expect position.combined_value() == 2 and position.winner() == :first
 }
 
+test "a count that doesn't fit says so" {
+  expect heaps_of("0.77", [largest, largest, largest]).winning_move_count() fails reason
+    and "{reason}" == "there are too many winning moves to count in an Int"
+}
+
 // In the game 4.0, a heap of 2n has value 1, and each of its n splits leaves zero.
 test "a count fits up to the largest Int, and no further" {
   expect heaps_of("4.0", [largest - 1, largest - 1, 2]).winning_move_count() == largest
