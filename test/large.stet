@@ -1,10 +1,7 @@
 // Runs games that are too large for the ordinary tests.
 
 import grundy { HeapGame, HeapSize, Solver }
-
-fn confirm(is_true: Bool, what: Str) {
-  if not is_true { panic("wrong answer for {what}") }
-}
+import /tests/helpers/checks { confirm }
 
 // Double the heap or add a counter, without passing a million.
 fn double_or_add(heap: HeapSize) -> List<List<HeapSize>> {

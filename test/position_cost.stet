@@ -3,12 +3,9 @@
 
 import grundy { GameHeap, HeapGame, HeapPosition, Pattern }
 import tasks { Limits }
+import /tests/helpers/checks { confirm }
 
 const huge = 1_000_000_000_000_000_000
-
-fn confirm(is_true: Bool, what: Str) {
-  if not is_true { panic("wrong answer for {what}") }
-}
 
 // This takes a few milliseconds.
 fn play_ten_heaps(pattern: Frozen<Pattern>) {

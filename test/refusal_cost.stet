@@ -3,10 +3,11 @@
 
 import grundy { HeapGame, Solver }
 import tasks { Limits }
+import /tests/helpers/checks { confirm, is_cycle }
 
 fn confirm_promptly(what: Str, is_right: concurrent fn() -> Bool) {
   limits = Limits { cpu: :total(10s), memory: 1 << 30 }
-  if not tasks.isolated(limits: limits, is_right) { panic("wrong answer for {what}") }
+  confirm(tasks.isolated(limits: limits, is_right), what)
 }
 
 fn ask_for_patterns() {
@@ -83,63 +84,66 @@ fn is_refused<Piece: Key + Copy + Owned>(
   pieces: [Piece],
 ) -> Bool {
   var solver = Solver<Piece>.new(moves_of)
-  cycle = refusal(edit solver, pieces)
-  for at, piece in cycle {
-    if not moves_of(piece).any(leaves => leaves.has(cycle[(at + 1) % cycle.size])) { return false }
-  }
-
-  not cycle.is_empty()
+  is_cycle(moves_of, refusal(edit solver, pieces))
 }
 
-// Each of these games lists one of its moves at the index that it's given, or last.
+// Each of these games is told where to list one of its moves.
+type Place = first | middle | last
+
 fn with_move<Piece: Owned>(
   take moves: List<List<Piece>>,
-  at: Size,
+  place: Place,
   take left: Piece,
 ) -> List<List<Piece>> {
-  moves.insert(min(at, moves.size), [left])
+  at = match place {
+    :first => 0
+    :middle => moves.size / 2
+    :last => moves.size
+  }
+
+  moves.insert(at, [left])
   moves
 }
 
-fn put_or_take(heap: Int, at: Size) -> List<List<Int>> {
+fn put_or_take(heap: Int, place: Place) -> List<List<Int>> {
   square = heap.isqrt() * heap.isqrt()
-  if heap == 0 { [] } else { with_move([[heap - square]], at, heap + square) }
+  if heap == 0 { [] } else { with_move([[heap - square]], place, heap + square) }
 }
 
-fn double_or_take(heap: Int, at: Size) -> List<List<Int>> {
-  if heap == 0 { [] } else { with_move([[heap - 1]], at, heap * 2) }
+fn double_or_take(heap: Int, place: Place) -> List<List<Int>> {
+  if heap == 0 { [] } else { with_move([[heap - 1]], place, heap * 2) }
 }
 
-fn add_or_erase(word: Text, at: Size) -> List<List<Text>> {
+fn add_or_erase(word: Text, place: Place) -> List<List<Text>> {
   adds = "abcdefghijklmnopqrstuvwxyz".char_list().map(letter => ["{word}{letter}"].list())
-  if word.size < 3 { adds } else { with_move(adds, at, word[..word.size - 3]) }
+  if word.size < 3 { adds } else { with_move(adds, place, word[..word.size - 3]) }
 }
 
-fn add_or_take_any(heap: Int, at: Size) -> List<List<Int>> {
-  with_move(List.filled_by(heap, left => [left].list()), at, heap + 1)
+fn add_or_take_any(heap: Int, place: Place) -> List<List<Int>> {
+  with_move(List.filled_by(heap, left => [left].list()), place, heap + 1)
 }
 
 fn ask_about_endless_games() {
-  for at in 0..2 {
+  for place in [Place.first, Place.last] {
     confirm_promptly("put or take a square", () => {
-      var solver = Solver<Int>.new(put_or_take(_, at))
+      var solver = Solver<Int>.new(put_or_take(_, place))
       (solver.value(0) catch _ { return false }) == 0
-        and List.filled_by(100, n => n + 1).all(heap => is_refused(put_or_take(_, at), [heap]))
+        and List.filled_by(100, n => n + 1).all(heap => is_refused(put_or_take(_, place), [heap]))
     })
 
     confirm_promptly("double or take one", () => {
-      List.filled_by(20, n => n + 1).all(heap => is_refused(double_or_take(_, at), [heap]))
+      List.filled_by(20, n => n + 1).all(heap => is_refused(double_or_take(_, place), [heap]))
     })
   }
 
-  for at in [26, 0, 13] {
-    confirm_promptly("the word game", () => is_refused<Text>(add_or_erase(_, at), ["cat"]))
-    confirm_promptly("two words", () => is_refused<Text>(add_or_erase(_, at), ["cat", "dog"]))
+  for place in Place.all {
+    confirm_promptly("the word game", () => is_refused<Text>(add_or_erase(_, place), ["cat"]))
+    confirm_promptly("two words", () => is_refused<Text>(add_or_erase(_, place), ["cat", "dog"]))
   }
 
   for heap in [5000, 10_000] {
-    for at in [0, 1 << 56] {
-      confirm_promptly("add one or take any", () => is_refused(add_or_take_any(_, at), [heap]))
+    for place in [Place.first, Place.last] {
+      confirm_promptly("add one or take any", () => is_refused(add_or_take_any(_, place), [heap]))
     }
   }
 }
@@ -160,9 +164,10 @@ fn ask_about_a_pass_after_a_large_heap() {
     ""
   })
 
-  if message != "the game can repeat: a piece comes back after 1 move" {
-    panic("wrong answer for a pass after a large heap")
-  }
+  confirm(
+    message == "the game can repeat: a piece comes back after 1 move",
+    "a pass after a large heap",
+  )
 }
 
 fn main() {

@@ -4,6 +4,7 @@
 
 import grundy { Solver }
 import tasks { Limits }
+import /tests/helpers/checks { confirm }
 
 // A chain's number, and how many moves are left in it.
 type Piece = (Int, Int)
@@ -43,18 +44,15 @@ fn count_winning_moves(
 
 fn main() {
   // This needs about 3 MB. Holding every piece's moves takes 200 MB.
-  if count_winning_moves(Limits { memory: 8 << 20 }, wide_chain, (1, 5001)) != 1000 {
-    panic("wrong answer for the wide chain")
-  }
+  in_chain = count_winning_moves(Limits { memory: 8 << 20 }, wide_chain, (1, 5001))
+  confirm(in_chain == 1000, "the wide chain")
 
   // Holding all the links between these pieces would take 100 MB.
-  if count_winning_moves(Limits { memory: 16 << 20 }, nim_with_side_pieces, (1, 5000)) != 1 {
-    panic("wrong answer for Nim with side pieces")
-  }
+  in_nim = count_winning_moves(Limits { memory: 16 << 20 }, nim_with_side_pieces, (1, 5000))
+  confirm(in_nim == 1, "Nim with side pieces")
 
   // This takes under a second. Listing the fan's moves again for each chain takes minutes.
   moves = 1_000_000
-  if count_winning_moves(Limits { cpu: :total(10s) }, fan_of_chains, (0, moves)) != moves {
-    panic("wrong answer for the fan of chains")
-  }
+  in_fan = count_winning_moves(Limits { cpu: :total(10s) }, fan_of_chains, (0, moves))
+  confirm(in_fan == moves, "the fan of chains")
 }

@@ -1,5 +1,6 @@
 import grundy { HeapGame, Solver }
-import ./games
+import ./helpers/games
+import ./helpers/heaps { Digits, octal_code }
 
 test "a subtraction game takes each of its counts once, if the heap is large enough" {
   game = HeapGame.subtraction([4, 1, 3, 1, Int.max_value()])
@@ -65,8 +66,8 @@ test "Dawson's chess has its published values" {
 
 expect HeapGame.octal("0.77").values(0).is_empty()
 
-test "an octal game's values are its solver's" (may_only_split: Bool, digits: games.Digits) {
-  game = HeapGame.octal(games.octal_code(may_only_split, digits))
+test "an octal game's values are its solver's" (may_only_split: Bool, digits: Digits) {
+  game = HeapGame.octal(octal_code(may_only_split, digits))
   var solver = game.solver()
   expect game.values(80) == List.filled_by(80, heap => solver.value(heap))
 }

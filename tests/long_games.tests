@@ -1,10 +1,9 @@
 // Generated games that are long enough for the search to forget a visit and come back to it, and
 // games that have no end.
 
-import grundy { Repeats, Solver, Value }
-import ./games
-
-pub type Rules = List<List<List<Int>>>
+import grundy { Repeats, Solver }
+import ./helpers/games { Rules }
+import ./helpers/models { is_reachable_cycle, plain_values }
 
 // Makes some of the pieces that a move leaves appear only after 40 forced moves.
 fn stretched(take rules: Rules, delays: u64) -> Rules {
@@ -26,48 +25,6 @@ fn stretched(take rules: Rules, delays: u64) -> Rules {
   rules + chains
 }
 
-// Gives a value to each piece whose moves all have one, until none is left that can get one. Play
-// can go on forever from the rest.
-pub fn plain_values(rules: Rules) -> Map<Int, Value> {
-  var values = Map<Int, Value>()
-  loop {
-    solved_before = values.size
-    for piece, moves in rules {
-      if not moves.all(leaves => leaves.all(left => values.has(left))) { continue }
-      var reached = Set<Value>(), value: Value = 0
-      for leaves in moves {
-        var total: Value = 0
-        for left in leaves { total ^= values[left] }
-        reached.add(total)
-      }
-
-      while reached.has(value) { value += 1 }
-      values[piece] = value
-    }
-
-    if values.size == solved_before { return values }
-  }
-}
-
-fn reachable(rules: Rules, start: Int) -> Set<Int> {
-  var seen = Set<Int>(), waiting: List<Int> = [start]
-  while waiting.pop() is some(piece) {
-    if seen.add(piece) {
-      for leaves in rules[piece] { waiting.extend(leaves) }
-    }
-  }
-
-  seen
-}
-
-pub fn is_real_cycle(rules: Rules, position: [Int], cycle: [Int]) -> Bool {
-  for at, member in cycle {
-    if not rules[member].any(leaves => leaves.has(cycle[(at + 1) % cycle.size])) { return false }
-  }
-
-  position.any(piece => reachable(rules, piece).has(cycle[0]))
-}
-
 // Asks one solver about the first few pieces, from the last to the first.
 fn expect_plain_answers(rules: Rules, count: Int) {
   expected = plain_values(rules)
@@ -75,7 +32,7 @@ fn expect_plain_answers(rules: Rules, count: Int) {
   for piece in reverse 0..count {
     value = solver.value(piece) catch refusal {
       expect not expected.has(piece)
-      expect is_real_cycle(rules, [piece], refusal.cycle)
+      expect is_reachable_cycle(rules, [piece], refusal.cycle)
       continue
     }
 
@@ -108,7 +65,7 @@ test "earlier questions never change whether a position is refused" (
     position = picks.map(pick => Int(pick) % rules.size)
     can_repeat = position.any(piece => not expected.has(piece))
     _ = solver.combined_value(position) catch refusal {
-      expect can_repeat and is_real_cycle(rules, position, refusal.cycle)
+      expect can_repeat and is_reachable_cycle(rules, position, refusal.cycle)
       continue
     }
 
@@ -141,7 +98,7 @@ test "a cycle is found wherever an endless line is, among the moves or in the po
       for position in positions {
         var solver = Solver<Int>.new(with_endless_line(_, rules, entrance))
         expect solver.winner(position) fails Repeats { cycle }
-          and is_real_cycle(rules, position, cycle)
+          and is_reachable_cycle(rules, position, cycle)
       }
     }
   }

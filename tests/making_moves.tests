@@ -1,7 +1,5 @@
 import grundy { HeapGame, HeapPosition, HeapSize }
-import ./games { heaps_of, three_games }
-
-const largest = Int.max_value()
+import ./helpers/heaps { heaps_of, largest, three_games }
 
 fn sizes(position: HeapPosition) -> List<Int> { position.heaps.map(heap => Int(heap.size)) }
 

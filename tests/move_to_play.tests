@@ -1,7 +1,8 @@
 import grundy { GameHeap, HeapGame, HeapMove, HeapPosition, HeapSize, TooManyMoves }
-import ./games { heaps_of, move, proven, three_games }
+import ./helpers/heaps {
+  PositionSketch, heaps_of, largest, move, position_of, proven, three_games, two_digit_patterns,
+}
 
-const largest = Int.max_value()
 const trillion = 1_000_000_000_000
 
 fn played(position: HeapPosition) -> HeapPosition {
@@ -103,22 +104,18 @@ fn plain_move_to_play(position: HeapPosition) -> HeapMove? {
 }
 
 // Few generated positions are lost, but each one is when it's played beside itself.
-test "the move is the one that's chosen from a list of them all" (sketch: games.PositionSketch) {
-  single = games.position_of(sketch)
+test "the move is the one that's chosen from a list of them all" (sketch: PositionSketch) {
+  single = position_of(sketch)
   for position in [single, HeapPosition.new(single.heaps + single.heaps)] {
     expect position.move_to_play() == plain_move_to_play(position)
   }
 }
 
 test "in every two-digit game with a pattern, the player who can win gets the last move" {
-  for whole in [0, 4] {
-    for digits in 0..64 {
-      pattern =
-        Frozen.of(HeapGame.octal("{whole}.{digits.to_radix(8, 2)}").pattern(200) else continue)
-      for first in 0..8 {
-        for second in 0..8 {
-          play_out(HeapPosition.new([GameHeap(pattern, first), GameHeap(pattern, second)]))
-        }
+  for pattern in two_digit_patterns() {
+    for first in 0..8 {
+      for second in 0..8 {
+        play_out(HeapPosition.new([GameHeap(pattern, first), GameHeap(pattern, second)]))
       }
     }
   }

@@ -3,7 +3,8 @@
 
 import grundy { Repeats, Solver }
 import random
-import ./long_games { Rules, is_real_cycle, plain_values }
+import ./helpers/games { Rules }
+import ./helpers/models { is_reachable_cycle, plain_values }
 
 // The pieces that are at most this many moves from the position.
 fn pieces_within(rules: Rules, position: [Int], distance: Int) -> Set<Int> {
@@ -24,7 +25,8 @@ fn fenced(piece: Int, rules: Rules, allowed: Set<Int>) -> List<List<Int>> {
 
 fn expect_refusal(rules: Rules, position: [Int], allowed: Set<Int>) {
   var solver = Solver<Int>.new(fenced(_, rules, allowed))
-  expect solver.winner(position) fails Repeats { cycle } and is_real_cycle(rules, position, cycle)
+  expect solver.winner(position) fails Repeats { cycle }
+    and is_reachable_cycle(rules, position, cycle)
 }
 
 fn has_cycle_among(take rules: Rules, pieces: Set<Int>) -> Bool {

@@ -1,10 +1,8 @@
 import grundy { GameHeap, HeapGame, HeapMove, HeapPosition, HeapSize }
-import ./games { heaps_of, move, three_games }
-
-const largest = Int.max_value()
+import ./helpers/heaps { heaps_of, largest, move, proven, three_games }
 
 test "an empty heap keeps its index, and a winning move leaves no reply" {
-  pattern = games.proven(HeapGame.subtraction([1, 2, 3]))
+  pattern = proven(HeapGame.subtraction([1, 2, 3]))
   position = HeapPosition.new([GameHeap(pattern, 0), GameHeap(pattern, 1_000_000_000_001)])
   expect position.combined_value() == 1 and position.winner() == :first
   moves = position.winning_moves(skip: 0, limit: largest)

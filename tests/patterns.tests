@@ -1,5 +1,5 @@
 import grundy { HeapGame, Value }
-import ./games
+import ./helpers/heaps { Digits, octal_code }
 
 test "well-known games have their published patterns" {
   (code, start, period) = each(
@@ -90,8 +90,8 @@ test "no three-digit game gets a false pattern, however few terms it's allowed" 
   }
 }
 
-test "a pattern holds far past the terms checked" (may_only_split: Bool, digits: games.Digits) {
-  game = HeapGame.octal(games.octal_code(may_only_split, digits))
+test "a pattern holds far past the terms checked" (may_only_split: Bool, digits: Digits) {
+  game = HeapGame.octal(octal_code(may_only_split, digits))
   if game.pattern(200) is some(pattern) { expect_true_and_shortest(pattern, game.values(600)) }
 }
 
@@ -137,7 +137,7 @@ test "every three-digit game gets a pattern exactly when its terms guarantee one
 
 test "a game with larger takes gets a pattern exactly when its terms guarantee one" (
   may_only_split: Bool,
-  digits: games.Digits,
+  digits: Digits,
   zeros: u8,
   max_terms: u8,
 ) {

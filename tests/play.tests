@@ -1,5 +1,5 @@
 import grundy { Move, Solver }
-import ./games
+import ./helpers/games
 
 test "Nim with heaps of 3, 4 and 5 has one winning move" {
   var solver = Solver<Int>.new(games.nim)
@@ -21,7 +21,7 @@ test "each of several equal pieces gets its own move" {
 }
 
 test "a move that's listed twice is reported twice" {
-  rules: List<List<List<Int>>> = [[[], []]]
+  rules: games.Rules = [[[], []]]
   var solver = Solver<Int>.new(games.listed(_, rules))
   expect solver.winning_moves([0])
     == [Move<Int> { at: 0, choice: 0, leaves: [] }, Move<Int> { at: 0, choice: 1, leaves: [] }]
@@ -95,7 +95,7 @@ test "any small game agrees with playing it out" (sketch: games.Sketch, picks: P
 }
 
 test "a position is refused if any of its pieces can repeat" {
-  rules: List<List<List<Int>>> = [[[]], [[1]]]
+  rules: games.Rules = [[[]], [[1]]]
   var solver = Solver<Int>.new(games.listed(_, rules))
   expect solver.combined_value([0, 1]) fails grundy.Repeats { cycle: [1] }
   expect solver.winner([1, 1]) fails grundy.Repeats { cycle: [1] }

@@ -1,7 +1,7 @@
 import grundy { GameHeap, HeapGame, HeapMove, HeapPosition, HeapSize, Solver, TooManyMoves }
-import ./games { heaps_of, three_games }
-
-const largest = Int.max_value()
+import ./helpers/heaps {
+  PositionSketch, heaps_of, largest, position_of, three_games, two_digit_patterns,
+}
 
 test "a position gives its heaps in order, each with its size and game" {
   heaps = three_games().heaps
@@ -91,23 +91,16 @@ fn expect_a_solvers_answers(position: HeapPosition, page_size: Int) {
   }
 }
 
-test "a position of several games agrees with a solver" (
-  sketch: games.PositionSketch,
-  page_size: u8,
-) {
-  expect_a_solvers_answers(games.position_of(sketch), page_size % 8)
+test "a position of several games agrees with a solver" (sketch: PositionSketch, page_size: u8) {
+  expect_a_solvers_answers(position_of(sketch), page_size % 8)
 }
 
 // The second heap plays like Nim, so that the first has to leave each small value in turn.
 test "every two-digit game with a pattern agrees with a solver" {
-  for whole in [0, 4] {
-    for digits in 0..64 {
-      pattern =
-        Frozen.of(HeapGame.octal("{whole}.{digits.to_radix(8, 2)}").pattern(200) else continue)
-      for other in heaps_of("0.333", [0, 1, 2, 3]).heaps {
-        for size in [0, 1, 2, 3, 4, 5, 2 * pattern.start + 5 * pattern.period + 3] {
-          expect_a_solvers_answers(HeapPosition.new([GameHeap(pattern, size), other]), 2)
-        }
+  for pattern in two_digit_patterns() {
+    for other in heaps_of("0.333", [0, 1, 2, 3]).heaps {
+      for size in [0, 1, 2, 3, 4, 5, 2 * pattern.start + 5 * pattern.period + 3] {
+        expect_a_solvers_answers(HeapPosition.new([GameHeap(pattern, size), other]), 2)
       }
     }
   }

@@ -1,9 +1,8 @@
 import grundy { Repeats, Solver }
-import ./games
+import ./helpers/games { Rules }
+import ./helpers/models { is_reachable_cycle }
 
-fn solver_for(rules: List<List<List<Int>>>) -> Solver<Int> {
-  Solver<Int>.new(games.listed(_, rules))
-}
+fn solver_for(rules: Rules) -> Solver<Int> { Solver<Int>.new(games.listed(_, rules)) }
 
 test "a pass is refused" {
   var solver = solver_for([[[], [0]]])
@@ -37,7 +36,7 @@ test "a long cycle is named in full" {
 expect "{Repeats<Int> { cycle: [1, 2] }}" == "the game can repeat: a piece comes back after 2 moves"
 
 // Whether play can follow one piece and its remains for this many moves.
-fn can_last(rules: [List<List<Int>>], piece: Int, turns: Int) -> Bool {
+fn can_last(rules: Rules, piece: Int, turns: Int) -> Bool {
   turns == 0 or rules[piece].any(leaves => leaves.any(next => can_last(rules, next, turns - 1)))
 }
 
@@ -47,12 +46,7 @@ test "a piece is refused exactly when play can go on forever" (sketch: games.Ske
   for piece in 0..rules.size {
     is_endless = can_last(rules, piece, rules.size)
     _ = solver.value(piece) catch refusal {
-      cycle = refusal.cycle
-      expect is_endless and not cycle.is_empty()
-      for at, member in cycle {
-        expect rules[member].any(leaves => leaves.has(cycle[(at + 1) % cycle.size]))
-      }
-
+      expect is_endless and is_reachable_cycle(rules, [piece], refusal.cycle)
       continue
     }
 

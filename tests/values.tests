@@ -1,5 +1,5 @@
 import grundy { Solver }
-import ./games
+import ./helpers/games
 
 test "a Nim heap's value is its size" {
   var solver = Solver<Int>.new(games.nim)
@@ -39,7 +39,7 @@ test "a long game doesn't run out of stack" {
 }
 
 // Piece (0, 0) has a move to each of 2,000 separate chains, and each chain is a long game.
-fn fan_of_chains(piece: (Int, Int)) -> List<List<(Int, Int)>> {
+fn odd_and_even_chains(piece: (Int, Int)) -> List<List<(Int, Int)>> {
   match piece {
     (0, _) => List.filled_by(2000, index => [(index + 1, 50 + index % 2)].list())
     (_, 0) => []
@@ -48,6 +48,6 @@ fn fan_of_chains(piece: (Int, Int)) -> List<List<(Int, Int)>> {
 }
 
 test "a piece whose every move starts a long game gets the right value" {
-  var solver = Solver<(Int, Int)>.new(fan_of_chains)
+  var solver = Solver<(Int, Int)>.new(odd_and_even_chains)
   expect solver.value((0, 0)) == 2
 }

@@ -1,47 +1,8 @@
-// The games that the tests play.
+// The heap games and positions of heaps that the tests play.
 
 import grundy { GameHeap, HeapGame, HeapMove, HeapPosition, HeapSize, Pattern }
 
-pub fn nim(heap: Int) -> List<List<Int>> {
-  List.filled_by(heap, left => if left == 0 { List<Int>() } else { [left] })
-}
-
-// Knock down one pin of a row, or two that are side by side.
-pub fn kayles(row: Int) -> List<List<Int>> {
-  var moves = List<List<Int>>()
-  for pins in 1..=min(2, row) {
-    for left in 0..=row - pins { moves.push([left, row - pins - left]) }
-  }
-
-  moves
-}
-
-pub fn take_up_to(heap: Int, most: Int) -> List<List<Int>> {
-  List.filled_by(min(heap, most), index => [heap - index - 1].list())
-}
-
-// A game that's written out in full, with each piece's moves at its own index.
-pub fn listed(piece: Int, rules: [List<List<Int>>]) -> List<List<Int>> { rules[piece] }
-
-// A generated game, small enough to play out by brute force.
-pub type MoveSketch = List<u8> where it.size <= 2
-pub type PieceSketch = List<MoveSketch> where it.size <= 4
-pub type Sketch = List<PieceSketch> where 1 <= it.size <= 5
-
-// Rules in which a move may leave any piece.
-pub fn any_rules(sketch: Sketch) -> List<List<List<Int>>> {
-  sketch.map(moves => moves.map(leaves => leaves.map(pick => Int(pick) % sketch.size)))
-}
-
-// Rules in which a move only leaves pieces with lower numbers, so that play always ends.
-pub fn ending_rules(sketch: Sketch) -> List<List<List<Int>>> {
-  var rules = any_rules(sketch)
-  for piece, edit moves in rules {
-    for edit leaves in moves { leaves.retain(left => left < piece) }
-  }
-
-  rules
-}
+pub const largest = Int.max_value()
 
 // A generated octal game.
 pub type Digits = List<u8> where 1 <= it.size <= 5
@@ -52,6 +13,19 @@ pub fn octal_code(may_only_split: Bool, digits: Digits) -> Text {
 
 pub fn proven(game: HeapGame) -> Frozen<Pattern> {
   Frozen.of(game.pattern(1000) else panic("no pattern"))
+}
+
+// Those of the octal games with two digits after the point whose pattern is found in 200 terms.
+pub fn two_digit_patterns() -> List<Frozen<Pattern>> {
+  var patterns = List<Frozen<Pattern>>()
+  for whole in [0, 4] {
+    for digits in 0..64 {
+      game = HeapGame.octal("{whole}.{digits.to_radix(8, 2)}")
+      if game.pattern(200) is some(pattern) { patterns.push(Frozen.of(pattern)) }
+    }
+  }
+
+  patterns
 }
 
 // A position whose heaps are all in one octal game.
