@@ -1,9 +1,9 @@
 // This file is only here for its proofs, which are about several calls that a user might make.
 
 import ./grundy { HeapGame, HeapPosition, HeapSize, Move, Pattern, Player, Solver }
-import ./src/agreement
-import ./src/plain_moves
-import ./src/same_moves { are_heaps_of, as_heap_move }
+import ./src/lemmas/values_agree
+import ./src/spec/position_moves
+import ./src/lemmas/positions_agree { are_heaps_of, as_heap_move }
 
 fn look_up(piece: Int, rules: Map<Int, List<List<Int>>>) -> List<List<Int>> {
   rules.get(piece) else []
@@ -24,27 +24,27 @@ pub fn solve_heaps(game: HeapGame, heaps: [HeapSize]) -> (Player, List<Move<Heap
 
 // A heap game's solver never refuses a heap, and gives it the value that `values` lists.
 pub fn solver_matches_values(game: HeapGame, count: Size, heap: HeapSize) -> Bool {
-  proved require heap < count and agreement.can_list_moves(game, heap)
+  proved require heap < count and values_agree.can_list_moves(game, heap)
   claim succeeds and result
 
   var solver = game.solver()
-  proof agreement.no_heap_repeats(game, solver, heap)
+  proof values_agree.no_heap_repeats(game, solver, heap)
   value = solver.value(heap)
   values = game.values(count)
-  proof agreement.solver_matches_values(game, solver, values, heap)
+  proof values_agree.solver_matches_values(game, solver, values, heap)
   value == values[heap]
 }
 
 // A pattern gives every heap the value that the game's solver does.
 pub fn solver_matches_pattern(game: HeapGame, max_terms: Size, heap: HeapSize) -> Bool {
-  proved require agreement.can_list_moves(game, heap)
+  proved require values_agree.can_list_moves(game, heap)
   claim succeeds and result
 
   pattern = game.pattern(max_terms) else return true
   var solver = game.solver()
-  proof agreement.no_heap_repeats(game, solver, heap)
+  proof values_agree.no_heap_repeats(game, solver, heap)
   value = solver.value(heap)
-  proof agreement.solver_matches_pattern(game, solver, pattern, heap)
+  proof values_agree.solver_matches_pattern(game, solver, pattern, heap)
   value == pattern.value(heap)
 }
 
@@ -59,11 +59,11 @@ pub fn solver_matches_position(
   claim succeeds and result
 
   var solver = pattern.game.solver()
-  proof same_moves.none_repeats(solver, position.heaps, pattern, sizes)
+  proof positions_agree.none_repeats(solver, position.heaps, pattern, sizes)
   winner = solver.winner(sizes)
-  proof same_moves.same_total(solver, position.heaps, pattern, sizes)
+  proof positions_agree.same_total(solver, position.heaps, pattern, sizes)
   moves = solver.winning_moves(sizes)
-  proof same_moves.same_winning_moves(solver, position, pattern, sizes, moves)
+  proof positions_agree.same_winning_moves(solver, position, pattern, sizes, moves)
   has_same_winner = position.winner() == winner
   page = position.winning_moves(0, Int.max_value())
   proof_only(has_same_winner and page == moves.map(move => as_heap_move(sizes, move)))
@@ -93,6 +93,6 @@ pub fn move_is_given_until_the_end(position: HeapPosition, at: Int, leaves: [Int
   claim result
 
   _ = position.after(at, leaves) catch _ { return true }
-  proof plain_moves.accepted_is_legal(position.heaps, at, leaves)
+  proof position_moves.accepted_is_legal(position.heaps, at, leaves)
   position.move_to_play() is not none
 }

@@ -4,7 +4,7 @@
 // it splits the rest, or 0 if it doesn't. From the pattern's start on, both sides of a split repeat
 // their values, so one period of cuts stands for all the larger ones.
 
-import ./plain_cuts { cuts_between }
+import ./spec/every_cut { cuts_between }
 import ./heap_game { HeapSize, Rule }
 import ./pattern { Pattern }
 import ./values { Value }
@@ -23,12 +23,12 @@ internal spec fn Cuts.are(self, listed: [Int]) -> Bool {
 }
 
 internal spec fn Cuts.item(self, index: Int) -> Int {
-  @early.get(index) else plain_cuts.in_rounds(@cycle, @period, index - @early.size)
+  @early.get(index) else every_cut.in_rounds(@cycle, @period, index - @early.size)
 }
 
 // The cuts by which one rule leaves the wanted value.
 internal fn find(pattern: Pattern, heap: HeapSize, rule: Rule, wanted: Value) -> Cuts {
-  claim result.are(plain_cuts.cuts_leaving(pattern.values(), heap, rule, wanted))
+  claim result.are(every_cut.cuts_leaving(pattern.values(), heap, rule, wanted))
 
   rest = heap - rule.count
   may_stay_whole = (rule.may_leave_none and rest == 0) or (rule.may_leave_one and rest > 0)
@@ -41,8 +41,8 @@ internal fn find(pattern: Pattern, heap: HeapSize, rule: Rule, wanted: Value) ->
   cycle = try_each(pattern, rest, wanted, start, min(start + period, end))
   in_last_round = cycle.count(cut => cut < start + (end - start) % period)
   count = early.size + (end - start) / period * cycle.size + in_last_round
-  proof plain_cuts.joins(pattern.values(), rest, wanted, first, start, end)
-  proof plain_cuts.go_round(pattern.values(), rest, wanted, start, end, min(start + period, end))
+  proof every_cut.joins(pattern.values(), rest, wanted, first, start, end)
+  proof every_cut.go_round(pattern.values(), rest, wanted, start, end, min(start + period, end))
   Cuts { early, cycle, period, count }
 }
 

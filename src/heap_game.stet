@@ -1,12 +1,12 @@
 // The rules of heap games with limited takes, which are known as finite octal games.
 
-import ./heap_moves { allows, are_in_order }
-import ./heap_values
+import ./spec/rule_moves { allows, are_in_order }
+import ./spec/heap_values
 import ./pattern { Pattern }
 import ./sequence
 import ./solver { Solver }
 import ./values { Value }
-import ./written_rules { digit_for, is_octal_code, stands_for }
+import ./spec/written_rules { digit_for, is_octal_code, stands_for }
 
 // The number of counters in a heap.
 pub type HeapSize = Int where it >= 0
@@ -97,7 +97,7 @@ pub fn HeapGame.octal(code: Str) -> HeapGame fails InvalidRules {
 // The heaps that each move leaves, starting with the smallest take. No heap in it is empty, and a
 // split is listed once, with its smaller heap first.
 pub fn HeapGame.moves(self, heap: HeapSize) -> List<List<HeapSize>> {
-  claim heap_moves.are_the_moves(@rules, heap, result)
+  claim rule_moves.are_the_moves(@rules, heap, result)
   claim are_in_order(result)
 
   var moves = List<List<HeapSize>>()
@@ -134,8 +134,8 @@ pub fn HeapGame.moves(self, heap: HeapSize) -> List<List<HeapSize>> {
 // Whether a move from the heap may leave these sizes, in either order. They can be any numbers.
 internal fn HeapGame.has_move(self, heap: HeapSize, leaves: [Int]) -> Bool {
   claim result
-    == (heap_moves.is_legal(@rules, heap, leaves)
-      or heap_moves.is_legal(@rules, heap, leaves.reversed()))
+    == (rule_moves.is_legal(@rules, heap, leaves)
+      or rule_moves.is_legal(@rules, heap, leaves.reversed()))
 
   if leaves.size > 2 { return false }
 

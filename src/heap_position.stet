@@ -3,9 +3,9 @@
 import ./cuts
 import ./game_heap { GameHeap }
 import ./heap_game { HeapSize }
-import ./plain_moves { all_winning, in_first_heaps, listed_before, page_of }
-import ./plain_position { may_leave, total }
-import ./plain_stalling
+import ./spec/position_moves { all_winning, in_first_heaps, listed_before, page_of }
+import ./spec/position_values { may_leave, total }
+import ./spec/best_stall
 import ./solver { Player }
 import ./stalling
 import ./values { Value }
@@ -67,7 +67,7 @@ pub fn HeapPosition.winner(self) -> Player {
   claim (result == :second) == (total(@heaps) == 0)
   claim (result == :second) == all_winning(self).is_empty()
 
-  proof plain_moves.is_empty_at_zero(self)
+  proof position_moves.is_empty_at_zero(self)
   if @combined_value() == 0 { :second } else { :first }
 }
 
@@ -78,7 +78,7 @@ pub fn HeapPosition.winning_move_count(self) -> Int fails TooManyMoves {
   claim never panics
 
   combined = @combined_value()
-  proof plain_moves.is_empty_at_zero(self)
+  proof position_moves.is_empty_at_zero(self)
   if combined == 0 { return 0 }
 
   var count = 0
@@ -88,7 +88,7 @@ pub fn HeapPosition.winning_move_count(self) -> Int fails TooManyMoves {
     for done, rule in heap.game().rules {
       invariant count == listed_before(self, at, done).size
 
-      proof plain_moves.comes_next(self, at, done)
+      proof position_moves.comes_next(self, at, done)
 
       // A move wins if what it leaves cancels the other heaps.
       winning = cuts.find(heap.pattern.value, heap.size, rule, combined ^ heap.value())
@@ -104,12 +104,12 @@ pub fn HeapPosition.winning_move_count(self) -> Int fails TooManyMoves {
 // least even split.
 pub fn HeapPosition.winning_moves(self, skip: MoveCount, limit: MoveCount) -> List<HeapMove> {
   claim result == page_of(all_winning(self), skip, limit)
-  claim every move in result { plain_moves.wins(@heaps, move) }
+  claim every move in result { position_moves.wins(@heaps, move) }
   claim never panics
 
   combined = @combined_value()
-  proof plain_moves.is_the_winning_moves(self)
-  proof plain_moves.is_empty_at_zero(self)
+  proof position_moves.is_the_winning_moves(self)
+  proof position_moves.is_empty_at_zero(self)
   if combined == 0 { return [] }
 
   var page = List<HeapMove>(), to_skip = skip
@@ -121,7 +121,7 @@ pub fn HeapPosition.winning_moves(self, skip: MoveCount, limit: MoveCount) -> Li
       invariant page == page_of(listed_before(self, at, done), skip, limit)
       invariant to_skip == max(skip - listed_before(self, at, done).size, 0)
 
-      proof plain_moves.comes_next(self, at, done)
+      proof position_moves.comes_next(self, at, done)
       if page.size == limit { return page }
 
       winning = cuts.find(heap.pattern.value, heap.size, rule, combined ^ heap.value())
@@ -129,7 +129,7 @@ pub fn HeapPosition.winning_moves(self, skip: MoveCount, limit: MoveCount) -> Li
       to = from + Int(min(limit - page.size, winning.count - from))
       to_skip -= from
       spec earlier = page
-      spec moves = plain_moves.by_rule(at, heap, rule, combined ^ heap.value())
+      spec moves = position_moves.by_rule(at, heap, rule, combined ^ heap.value())
       for index in from..to {
         invariant page == earlier + moves[from..index]
 
@@ -147,16 +147,16 @@ pub fn HeapPosition.winning_moves(self, skip: MoveCount, limit: MoveCount) -> Li
 // counter and leaves the rest whole, or if the game doesn't allow that, makes that heap's first
 // move.
 pub fn HeapPosition.move_to_play(self) -> HeapMove? {
-  claim (result is none) == every move: HeapMove { not plain_moves.is_legal(@heaps, move) }
+  claim (result is none) == every move: HeapMove { not position_moves.is_legal(@heaps, move) }
   claim if total(@heaps) != 0 {
-    result is some(move) and plain_moves.wins(@heaps, move) and move == all_winning(self)[0]
+    result is some(move) and position_moves.wins(@heaps, move) and move == all_winning(self)[0]
   } else if result is some(move) {
-    plain_stalling.is_best(@heaps, move)
+    best_stall.is_best(@heaps, move)
   }
 
   claim never panics
 
-  proof plain_moves.is_empty_at_zero(self)
+  proof position_moves.is_empty_at_zero(self)
   [move] = @winning_moves(skip: 0, limit: 1) else return stalling.find(@heaps)
   move
 }
@@ -170,7 +170,7 @@ pub fn HeapPosition.after(self, at: Int, leaves: [Int]) -> HeapPosition fails Il
   } else if not may_leave(@heaps[at], leaves) {
     fails IllegalMove(:not_allowed)
   } else {
-    succeeds and result.heaps == plain_position.after(@heaps, at, leaves)
+    succeeds and result.heaps == position_values.after(@heaps, at, leaves)
   }
 
   heap = @heaps.get(at) else fail :no_such_heap

@@ -3,7 +3,7 @@
 import ./horizon { Horizon }
 import ./nearby
 import ./refusals { Refusals }
-import ./routes { is_route_from }
+import ./spec/routes { is_route_from }
 import ./values { Value }
 
 // One serves a whole question, while the position's pieces are solved in turn.

@@ -2,8 +2,8 @@
 // repeat forever.
 
 import ./heap_game { HeapGame, HeapSize, Rule }
-import ./heap_values { are_right, is_right }
-import ./periodicity { Repeating }
+import ./spec/heap_values { are_right, is_right }
+import ./lemmas/periodicity { Repeating }
 import ./sequence
 import ./values { Value }
 

@@ -1,7 +1,7 @@
 // Remembers which pieces lead to a cycle, so that a later search can stop at the first that it
 // meets.
 
-import ./routes { is_route, leads_to_cycle }
+import ./spec/routes { is_route, leads_to_cycle }
 
 // For each piece, a cycle that play can reach from it. Many pieces share each one.
 internal type Refusals<Piece> = Map<Piece, Frozen<List<Piece>>>

@@ -1,10 +1,10 @@
 // Works out the values of a game's pieces, remembers them, and plays by them.
 
 import ./lookout { Lookout }
-import ./perfect_play { can_win }
+import ./spec/perfect_play { can_win }
 import ./refusals { Refusals }
-import ./routes { leads_to_cycle, never_repeats }
-import ./solved {
+import ./spec/routes { leads_to_cycle, never_repeats }
+import ./spec/known_values {
   has_all, is_solved, is_zero, replaced, only_grew, stays_solved, total, total_is_kept,
 }
 import ./values { Value, smallest_missing }
@@ -184,16 +184,20 @@ pub fn Solver.winning_moves(edit self, pieces: [Piece]) -> List<Move<Piece>> fai
           == can_win(@moves_of, replaced(pieces, at, leaves), :second)
     }
   } by {
-    solved.total_after_move(@known, pieces, at, leaves)
+    known_values.total_after_move(@known, pieces, at, leaves)
     perfect_play.zero_decides(@moves_of, @known, replaced(pieces, at, leaves))
   }
 
   var found = List<Move<Piece>>()
   if combined == 0 { return found }
 
-  spec lowered = solved.piece_to_lower(@known, pieces, combined)
-  proof solved.some_piece_can_be_lowered(@known, pieces, combined)
-  prove solved.can_leave(@known, @moves_of(pieces[lowered]), combined ^ @known[pieces[lowered]])
+  spec lowered = known_values.piece_to_lower(@known, pieces, combined)
+  proof known_values.some_piece_can_be_lowered(@known, pieces, combined)
+  prove known_values.can_leave(
+    @known,
+    @moves_of(pieces[lowered]),
+    combined ^ @known[pieces[lowered]],
+  )
 
   for at, piece in pieces {
     invariant every move in found {
@@ -273,7 +277,7 @@ fn Solver.explore(edit self, position: [Piece], at: Size, edit lookout: Lookout<
     invariant every piece, _ in @known { is_solved(@known, piece, @moves_of(piece)) }
     invariant if path.is_empty() { @known.has(start) } else { path.key_at(0) == start }
     invariant every i in 1..path.size {
-      solved.leads_to(@moves_of(path.key_at(i - 1)), path.key_at(i))
+      known_values.leads_to(@moves_of(path.key_at(i - 1)), path.key_at(i))
     }
 
     invariant every piece, _ in path { not @known.has(piece) }

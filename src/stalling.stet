@@ -2,10 +2,10 @@
 
 import ./cuts
 import ./game_heap { GameHeap }
-import ./heap_moves
+import ./spec/rule_moves
 import ./heap_position { HeapMove }
-import ./plain_moves { is_legal }
-import ./plain_stalling { is_best, is_better, is_move_of, just_takes_one }
+import ./spec/position_moves { is_legal }
+import ./spec/best_stall { is_best, is_better, is_move_of, just_takes_one }
 
 // Stalls in the largest heap that has a move, or the first of several that are as large.
 internal fn find(heaps: [GameHeap]) -> HeapMove? {
@@ -49,7 +49,7 @@ fn first_move(at: Size, heap: GameHeap) -> HeapMove? {
   claim every other: HeapMove {
     if is_move_of(at, heap, other) {
       result is some(first)
-        and (other == first or heap_moves.comes_before(first.leaves, other.leaves))
+        and (other == first or rule_moves.comes_before(first.leaves, other.leaves))
     }
   }
 

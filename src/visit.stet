@@ -1,6 +1,6 @@
 // One piece's part in the solver's search, which can pause while another piece is solved.
 
-import ./solved { has_all, is_solved, only_grew, total, total_is_kept }
+import ./spec/known_values { has_all, is_solved, only_grew, total, total_is_kept }
 import ./values { Value }
 
 // How far the search has got through one piece's moves.
@@ -20,7 +20,7 @@ internal fn Visit.advance(edit self, known: Map<Piece, Value>) -> Piece? {
   proved require @is_right(known)
   claim @is_right(known) and @moves == old @moves
   claim if result is some(next) {
-    not known.has(next) and solved.leads_to(@moves, next)
+    not known.has(next) and known_values.leads_to(@moves, next)
   } else {
     @totals.size == @moves.size
   }
@@ -79,7 +79,7 @@ internal proof fn finishing_solves<Piece: Key + Copy + Owned>(
 ) {
   require only_grew(before, after),
     after.get(piece) == value,
-    solved.rank(after, piece) == before.size
+    known_values.rank(after, piece) == before.size
   require visit.is_right(before), visit.totals.size == visit.moves.size
   require not visit.totals.has(value),
     every smaller: Value {

@@ -1,9 +1,9 @@
 // What it means to win, with no mention of values, and a proof of the Sprague-Grundy theorem, that
 // the combined value tells who does. Nothing here is compiled.
 
-import ./solved { has_all, is_solved, rank, replaced, total }
-import ./solver { Player }
-import ./values { Value }
+import ./known_values { has_all, is_solved, rank, replaced, total }
+import ../solver { Player }
+import ../values { Value }
 
 // Whatever the other player does, this one can make the game end with that one unable to move.
 pub spec fn can_win<Piece: Key + Copy>(
@@ -43,7 +43,7 @@ spec fn can_win_within<Piece: Key + Copy>(
   }
 }
 
-internal proof fn zero_decides<Piece: Key + Copy>(
+pub proof fn zero_decides<Piece: Key + Copy>(
   moves_of: fn(Piece) -> List<List<Piece>>,
   known: Map<Piece, Value>,
   pieces: [Piece],
@@ -92,7 +92,7 @@ proof fn zero_decides_within<Piece: Key + Copy>(
           or is_decided(moves_of, known, lengths, replaced(pieces, at, leaves), turns - 1))
     }
   } by {
-    solved.total_after_move(known, pieces, at, leaves)
+    known_values.total_after_move(known, pieces, at, leaves)
     a_move_shortens(known, lengths, pieces, at, leaves)
     if turns > 0 {
       zero_decides_within(moves_of, known, lengths, replaced(pieces, at, leaves), turns - 1)
@@ -109,8 +109,8 @@ proof fn zero_decides_within<Piece: Key + Copy>(
       prove total(known, leaves) != known[piece]  // No move keeps a piece's value.
     }
   } else {
-    spec lowered = pieces[solved.piece_to_lower(known, pieces, combined)]
-    solved.some_piece_can_be_lowered(known, pieces, combined)
+    spec lowered = pieces[known_values.piece_to_lower(known, pieces, combined)]
+    known_values.some_piece_can_be_lowered(known, pieces, combined)
     can_leave_smaller(known, lowered, moves_of(lowered), combined ^ known[lowered])
   }
 }
@@ -122,7 +122,7 @@ proof fn can_leave_smaller<Piece: Key + Copy>(
   smaller: Value,
 ) {
   require is_solved(known, piece, moves), smaller < known[piece]
-  claim solved.can_leave(known, moves, smaller)
+  claim known_values.can_leave(known, moves, smaller)
 }
 
 // The player whom the combined value is against can't win, and the other can if there's time.

@@ -1,11 +1,11 @@
 // The cuts that leave a value, found by trying every one, and a proof that they repeat. Nothing
 // here is compiled.
 
-import ./heap_game { Rule }
-import ./periodicity { Repeating }
-import ./values { Value }
+import ../heap_game { Rule }
+import ../lemmas/periodicity { Repeating }
+import ../values { Value }
 
-internal spec fn cuts_leaving(values: Repeating, heap: Int, rule: Rule, wanted: Value) -> [Int] {
+pub spec fn cuts_leaving(values: Repeating, heap: Int, rule: Rule, wanted: Value) -> [Int] {
   rest = heap - rule.count
   first = if (rule.may_leave_none and rest == 0) or (rule.may_leave_one and rest > 0) {
     0
@@ -17,13 +17,7 @@ internal spec fn cuts_leaving(values: Repeating, heap: Int, rule: Rule, wanted: 
   cuts_between(values, rest, wanted, first, last + 1)
 }
 
-internal spec fn cuts_between(
-  values: Repeating,
-  rest: Int,
-  wanted: Value,
-  from: Int,
-  to: Int,
-) -> [Int] {
+pub spec fn cuts_between(values: Repeating, rest: Int, wanted: Value, from: Int, to: Int) -> [Int] {
   decreases to - from
   claim every cut in result { from <= cut < to and value_left(values, rest, cut) == wanted }
   claim every cut in from..to {
@@ -39,24 +33,17 @@ internal spec fn cuts_between(
   if value_left(values, rest, to - 1) == wanted { smaller + [to - 1] } else { smaller }
 }
 
-internal spec fn value_left(values: Repeating, rest: Int, cut: Int) -> Value {
+pub spec fn value_left(values: Repeating, rest: Int, cut: Int) -> Value {
   values.at(cut) ^ values.at(rest - cut)
 }
 
 // An item of the sequence that goes round the cycle, and adds a period each time.
-internal spec fn in_rounds(cycle: [Int], period: Int, index: Int) -> Int {
+pub spec fn in_rounds(cycle: [Int], period: Int, index: Int) -> Int {
   if index < 0 or cycle.is_empty() { return -1 }
   cycle[index % cycle.size] + index / cycle.size * period
 }
 
-internal proof fn joins(
-  values: Repeating,
-  rest: Int,
-  wanted: Value,
-  from: Int,
-  middle: Int,
-  to: Int,
-) {
+pub proof fn joins(values: Repeating, rest: Int, wanted: Value, from: Int, middle: Int, to: Int) {
   require from <= middle <= to
   decreases to - middle
   claim cuts_between(values, rest, wanted, from, to)
@@ -67,14 +54,7 @@ internal proof fn joins(
 }
 
 // From the pattern's start on, the first period of cuts gives them all.
-internal proof fn go_round(
-  values: Repeating,
-  rest: Int,
-  wanted: Value,
-  from: Int,
-  to: Int,
-  tried: Int,
-) {
+pub proof fn go_round(values: Repeating, rest: Int, wanted: Value, from: Int, to: Int, tried: Int) {
   require values.period > 0,
     from == to or values.start <= from < to,
     to <= max(rest, 0) / 2 + 1,

@@ -4,14 +4,14 @@
 // pattern. Taking a period off that one gives a move of the same value from a heap that's a period
 // smaller, and the other way round. So the two heaps have the same value.
 
-import ./heap_game { Rule }
-import ./heap_values { are_right, can_leave, is_right, rule_can_leave, term }
-import ./values { Value }
+import ../heap_game { Rule }
+import ../spec/heap_values { are_right, can_leave, is_right, rule_can_leave, term }
+import ../values { Value }
 
 // The endless sequence that begins as `terms` does, and repeats from `start` on.
-internal spec data Repeating { terms: List<Value>, start: Int, period: Int }
+pub spec data Repeating { terms: List<Value>, start: Int, period: Int }
 
-internal spec fn Repeating.at(self, heap: Int) -> Value {
+pub spec fn Repeating.at(self, heap: Int) -> Value {
   opaque
 
   if heap < @start or @period <= 0 { return term(@terms, heap) }
@@ -19,13 +19,13 @@ internal spec fn Repeating.at(self, heap: Int) -> Value {
 }
 
 // Whether the heap is past that size, for one rule's moves.
-internal spec fn Repeating.is_large(self, rule: Rule, heap: Int) -> Bool {
+pub spec fn Repeating.is_large(self, rule: Rule, heap: Int) -> Bool {
   span = max(@start, 1) + @period
   heap - rule.count >= if rule.may_leave_two { 2 * span } else { span }
 }
 
 // If enough right terms follow the pattern, it's right for any heap.
-internal proof fn holds_forever(rules: [Rule], values: Repeating, heap: Int) {
+pub proof fn holds_forever(rules: [Rule], values: Repeating, heap: Int) {
   require heap >= 0, values.start >= 0, values.period > 0
   require values.start + values.period <= values.terms.size
   require are_right(rules, values.terms)
@@ -56,7 +56,7 @@ internal proof fn holds_forever(rules: [Rule], values: Repeating, heap: Int) {
   }
 }
 
-internal proof fn repeats(values: Repeating, heap: Int) {
+pub proof fn repeats(values: Repeating, heap: Int) {
   require values.period > 0, heap >= values.start + values.period
   claim values.at(heap) == values.at(heap - values.period)
 }

@@ -1,11 +1,11 @@
 // What a caller's counts or octal code mean, as the moves that they allow. The claims about reading
 // them are written in these terms, and nothing here is compiled.
 
-import ./heap_game { HeapSize, Rule }
-import ./heap_moves { allows, is_legal }
+import ../heap_game { HeapSize, Rule }
+import ./rule_moves { allows, is_legal }
 
 // A move takes one of the counts, and leaves what remains of the heap in one piece.
-internal spec fn are_subtraction(rules: [Rule], counts: [Int]) -> Bool {
+pub spec fn are_subtraction(rules: [Rule], counts: [Int]) -> Bool {
   every heap: HeapSize {
     every leaves: List<HeapSize> {
       is_legal(rules, heap, leaves)
@@ -15,7 +15,7 @@ internal spec fn are_subtraction(rules: [Rule], counts: [Int]) -> Bool {
 }
 
 // A move may leave n heaps if bit n is set in the digit for what it takes.
-internal spec fn are_octal(rules: [Rule], code: [u8]) -> Bool {
+pub spec fn are_octal(rules: [Rule], code: [u8]) -> Bool {
   every heap: HeapSize {
     every leaves: List<HeapSize> {
       is_legal(rules, heap, leaves)
@@ -29,7 +29,7 @@ spec fn is_tidy(leaves: [HeapSize]) -> Bool {
   (every left in leaves { left > 0 }) and every i in 1..leaves.size { leaves[i - 1] <= leaves[i] }
 }
 
-internal spec fn may_leave(digit: Int, heaps: Int) -> Bool {
+pub spec fn may_leave(digit: Int, heaps: Int) -> Bool {
   match heaps {
     0 => digit is 1 | 3 | 5 | 7
     1 => digit is 2 | 3 | 6 | 7
@@ -39,7 +39,7 @@ internal spec fn may_leave(digit: Int, heaps: Int) -> Bool {
 }
 
 // It's a point with at most one octal digit before it, and at least one after it.
-internal spec fn is_octal_code(code: [u8]) -> Bool {
+pub spec fn is_octal_code(code: [u8]) -> Bool {
   point = point_in(code)
   point + 1 < code.size and every at, byte in code {
     if at == point { byte == '.' } else { '0' <= byte <= '7' }
@@ -47,22 +47,22 @@ internal spec fn is_octal_code(code: [u8]) -> Bool {
 }
 
 // The digit that's about taking this many counters. One that isn't written is 0.
-internal spec fn digit_for(code: [u8], count: Int) -> Int {
+pub spec fn digit_for(code: [u8], count: Int) -> Int {
   at = if count > 0 { point_in(code) + count } else { point_in(code) - 1 }
   if count >= 0 and 0 <= at < code.size { code[at] - '0' } else { 0 }
 }
 
-internal spec fn point_in(code: [u8]) -> Int {
+pub spec fn point_in(code: [u8]) -> Int {
   if code.first() == '.' { 0 } else { 1 }
 }
 
-internal spec fn stands_for(rule: Rule, digit: Int) -> Bool {
+pub spec fn stands_for(rule: Rule, digit: Int) -> Bool {
   rule.may_leave_none == may_leave(digit, 0)
     and rule.may_leave_one == may_leave(digit, 1)
     and rule.may_leave_two == may_leave(digit, 2)
 }
 
-internal proof fn one_rule_per_count(rules: [Rule], counts: [Int]) {
+pub proof fn one_rule_per_count(rules: [Rule], counts: [Int]) {
   require every rule in rules { counts.has(rule.count) and stands_for(rule, 3) }
   require every count in counts {
     any rule in rules { rule.count == count }
@@ -71,7 +71,7 @@ internal proof fn one_rule_per_count(rules: [Rule], counts: [Int]) {
   claim are_subtraction(rules, counts)
 }
 
-internal proof fn one_rule_per_digit(rules: [Rule], code: [u8]) {
+pub proof fn one_rule_per_digit(rules: [Rule], code: [u8]) {
   require every rule in rules { stands_for(rule, digit_for(code, rule.count)) }
   require every count in 0..code.size {
     digit_for(code, count) == 0 or any rule in rules { rule.count == count }

@@ -1,30 +1,30 @@
 // What a position of heaps is worth, and what a move does to it. The claims about positions are
 // written in these terms, and nothing here is compiled.
 
-import ./game_heap { GameHeap }
-import ./heap_game { HeapSize }
-import ./heap_moves
-import ./solved { replaced }
-import ./values { Value }
+import ../game_heap { GameHeap }
+import ../heap_game { HeapSize }
+import ./rule_moves
+import ./known_values { replaced }
+import ../values { Value }
 
-internal spec fn value_of(heap: GameHeap) -> Value { heap.pattern.values().at(heap.size) }
+pub spec fn value_of(heap: GameHeap) -> Value { heap.pattern.values().at(heap.size) }
 
 // The exclusive or of the heaps' values.
-internal spec fn total(heaps: [GameHeap]) -> Value {
+pub spec fn total(heaps: [GameHeap]) -> Value {
   last = heaps.last() else return 0
   total(heaps[..heaps.size - 1]) ^ value_of(last)
 }
 
 // The heap's game has a move that leaves these sizes, in one order or the other.
-internal spec fn may_leave(heap: GameHeap, leaves: [Int]) -> Bool {
+pub spec fn may_leave(heap: GameHeap, leaves: [Int]) -> Bool {
   rules = heap.pattern.game.rules
-  heap_moves.is_legal(rules, heap.size, leaves)
-    or heap_moves.is_legal(rules, heap.size, leaves.reversed())
+  rule_moves.is_legal(rules, heap.size, leaves)
+    or rule_moves.is_legal(rules, heap.size, leaves.reversed())
 }
 
 // Heaps of these sizes, in the same game as this one. Written with `map`, it can't be proved in a
 // project that imports this one.
-internal spec fn in_game_of(heap: GameHeap, sizes: [Int]) -> [GameHeap] {
+pub spec fn in_game_of(heap: GameHeap, sizes: [Int]) -> [GameHeap] {
   claim result.size == sizes.size and every at, size in sizes { result[at] == resized(heap, size) }
 
   last = sizes.last() else return []
@@ -36,14 +36,14 @@ spec fn resized(heap: GameHeap, size: Int) -> GameHeap {
   GameHeap { ..heap, size: if 0 <= size <= Int.max_value() { size } else { 0 } }
 }
 
-internal spec fn after(heaps: [GameHeap], at: Int, leaves: [Int]) -> [GameHeap] {
+pub spec fn after(heaps: [GameHeap], at: Int, leaves: [Int]) -> [GameHeap] {
   require 0 <= at < heaps.size
 
   replaced(heaps, at, in_game_of(heaps[at], leaves))
 }
 
 // A move leaves zero exactly when what it leaves cancels the other heaps.
-internal proof fn total_after_move(heaps: [GameHeap], at: Int, leaves: [Int]) {
+pub proof fn total_after_move(heaps: [GameHeap], at: Int, leaves: [Int]) {
   require 0 <= at < heaps.size
 
   spec left = in_game_of(heaps[at], leaves)
@@ -56,7 +56,7 @@ internal proof fn total_after_move(heaps: [GameHeap], at: Int, leaves: [Int]) {
 
   // It ends with the heap.
   prove total(heaps[..at + 1]) == total(heaps[..at]) ^ value_of(heaps[at])
-  solved.cancels(total(heaps[..at]), total(heaps[at + 1..]), value_of(heaps[at]), total(left))
+  known_values.cancels(total(heaps[..at]), total(heaps[at + 1..]), value_of(heaps[at]), total(left))
 }
 
 proof fn total_of_joined(front: [GameHeap], back: [GameHeap]) {
@@ -66,12 +66,12 @@ proof fn total_of_joined(front: [GameHeap], back: [GameHeap]) {
     spec rest = back[..back.size - 1]
     total_of_joined(front, rest)
     prove total(front + back) == total(front + rest) ^ value_of(last)
-    solved.regroup(total(front), total(rest), value_of(last))  // Exclusive or is associative.
+    known_values.regroup(total(front), total(rest), value_of(last))  // Exclusive or is associative.
   }
 }
 
 // This is Bouton's argument for Nim: if the total has the top bit of `change`, so does some heap.
-internal proof fn some_heap_can_be_lowered(heaps: [GameHeap], change: Value) {
+pub proof fn some_heap_can_be_lowered(heaps: [GameHeap], change: Value) {
   require total(heaps) ^ change < total(heaps)
   claim any at in 0..heaps.size { value_of(heaps[at]) ^ change < value_of(heaps[at]) }
 

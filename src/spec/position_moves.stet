@@ -1,45 +1,45 @@
 // The whole list of a position's winning moves, found by trying every cut, and a proof that it has
 // just the legal moves that leave zero, in order. Nothing here is compiled.
 
-import ./game_heap { GameHeap }
-import ./heap_game { HeapSize, Rule }
-import ./heap_moves { allows }
-import ./heap_position { HeapMove, HeapPosition }
+import ../game_heap { GameHeap }
+import ../heap_game { HeapSize, Rule }
+import ./rule_moves { allows }
+import ../heap_position { HeapMove, HeapPosition }
 import ./heap_values { can_leave, rule_can_leave }
-import ./plain_cuts { cuts_leaving, value_left }
-import ./plain_position { after, in_game_of, total, value_of }
-import ./values { Value }
+import ./every_cut { cuts_leaving, value_left }
+import ./position_values { after, in_game_of, total, value_of }
+import ../values { Value }
 
 // Its heap's game allows the move, and it says how many counters it takes.
-internal spec fn is_legal(heaps: [GameHeap], move: HeapMove) -> Bool {
+pub spec fn is_legal(heaps: [GameHeap], move: HeapMove) -> Bool {
   heap = heaps.get(move.at) else return false
-  heap_moves.is_legal(heap.pattern.game.rules, heap.size, move.leaves)
+  rule_moves.is_legal(heap.pattern.game.rules, heap.size, move.leaves)
     and move.taken == heap.size - move.leaves.sum()
 }
 
 // The move is legal, and leaves a combined value of zero.
-internal spec fn wins(heaps: [GameHeap], move: HeapMove) -> Bool {
+pub spec fn wins(heaps: [GameHeap], move: HeapMove) -> Bool {
   is_legal(heaps, move) and total(after(heaps, move.at, move.leaves)) == 0
 }
 
 // By heap, and then as its game lists them. It's a strict order, so no move comes twice.
-internal spec fn are_in_order(moves: [HeapMove]) -> Bool {
+pub spec fn are_in_order(moves: [HeapMove]) -> Bool {
   every later in 0..moves.size {
     every earlier in 0..later { comes_before(moves[earlier], moves[later]) }
   }
 }
 
-internal spec fn comes_before(a: HeapMove, b: HeapMove) -> Bool {
-  a.at < b.at or (a.at == b.at and heap_moves.comes_before(a.leaves, b.leaves))
+pub spec fn comes_before(a: HeapMove, b: HeapMove) -> Bool {
+  a.at < b.at or (a.at == b.at and rule_moves.comes_before(a.leaves, b.leaves))
 }
 
 // Pages are slices of this list, and the count is its size.
-internal spec fn all_winning(position: HeapPosition) -> [HeapMove] {
+pub spec fn all_winning(position: HeapPosition) -> [HeapMove] {
   in_first_heaps(position, position.heaps.size)
 }
 
 // Up to `limit` of the moves, after the first `skip`.
-internal spec fn page_of(moves: [HeapMove], skip: Int, limit: Int) -> [HeapMove] {
+pub spec fn page_of(moves: [HeapMove], skip: Int, limit: Int) -> [HeapMove] {
   require skip >= 0, limit >= 0
 
   moves[min(skip, moves.size)..min(skip + limit, moves.size)]
@@ -59,19 +59,19 @@ pub proof fn is_the_winning_moves(position: HeapPosition) {
 }
 
 // No move leaves a heap's own value, and some move leaves each smaller one.
-internal proof fn is_empty_at_zero(position: HeapPosition) {
+pub proof fn is_empty_at_zero(position: HeapPosition) {
   claim all_winning(position).is_empty() == (total(position.heaps) == 0)
 
   spec combined = total(position.heaps)
   first_heaps_are_empty(position, position.heaps.size)
   if combined != 0 {
-    plain_position.some_heap_can_be_lowered(position.heaps, combined)
+    position_values.some_heap_can_be_lowered(position.heaps, combined)
   }
 }
 
 // A move that a position accepts is a legal one, once its smaller heap is put first.
 pub proof fn accepted_is_legal(heaps: [GameHeap], at: Size, leaves: [Int]) {
-  require at < heaps.size, plain_position.may_leave(heaps[at], leaves)
+  require at < heaps.size, position_values.may_leave(heaps[at], leaves)
   claim any move: HeapMove { is_legal(heaps, move) }
 
   spec ordered: [HeapSize] = match leaves {
@@ -83,7 +83,7 @@ pub proof fn accepted_is_legal(heaps: [GameHeap], at: Size, leaves: [Int]) {
   prove is_legal(heaps, HeapMove { at, taken: heaps[at].size - leaves.sum(), leaves: ordered })
 }
 
-internal spec fn in_first_heaps(position: HeapPosition, count: Int) -> [HeapMove] {
+pub spec fn in_first_heaps(position: HeapPosition, count: Int) -> [HeapMove] {
   require 0 <= count <= position.heaps.size
 
   if count == 0 { return [] }
@@ -94,7 +94,7 @@ internal spec fn in_first_heaps(position: HeapPosition, count: Int) -> [HeapMove
 }
 
 // The moves that come before those of one heap's rule.
-internal spec fn listed_before(position: HeapPosition, at: Int, rules_done: Int) -> [HeapMove] {
+pub spec fn listed_before(position: HeapPosition, at: Int, rules_done: Int) -> [HeapMove] {
   require 0 <= at < position.heaps.size
   require 0 <= rules_done <= position.heaps[at].pattern.game.rules.size
 
@@ -104,7 +104,7 @@ internal spec fn listed_before(position: HeapPosition, at: Int, rules_done: Int)
 }
 
 // That rule's moves come next in the whole list.
-internal proof fn comes_next(position: HeapPosition, at: Int, rules_done: Int) {
+pub proof fn comes_next(position: HeapPosition, at: Int, rules_done: Int) {
   require 0 <= at < position.heaps.size
   require 0 <= rules_done < position.heaps[at].pattern.game.rules.size
 
@@ -134,12 +134,12 @@ spec fn by_first_rules(at: Size, heap: GameHeap, count: Int, wanted: Value) -> [
     + by_rule(at, heap, heap.pattern.game.rules[count - 1], wanted)
 }
 
-internal spec fn by_rule(at: Size, heap: GameHeap, rule: Rule, wanted: Value) -> [HeapMove] {
+pub spec fn by_rule(at: Size, heap: GameHeap, rule: Rule, wanted: Value) -> [HeapMove] {
   cuts_leaving(heap.pattern.values(), heap.size, rule, wanted)
     .map(cut => by_cut(at, heap, rule, cut))
 }
 
-internal spec fn by_cut(at: Size, heap: GameHeap, rule: Rule, cut: Int) -> HeapMove {
+pub spec fn by_cut(at: Size, heap: GameHeap, rule: Rule, cut: Int) -> HeapMove {
   rest = heap.size - rule.count
   HeapMove {
     at,
@@ -246,7 +246,7 @@ proof fn first_heaps_are_right(position: HeapPosition, count: Int) {
         wins(position.heaps, move) == follows_first_rules(heap, rules.size, wanted, move)
       }
     } by {
-      plain_position.total_after_move(position.heaps, move.at, move.leaves)
+      position_values.total_after_move(position.heaps, move.at, move.leaves)
     }
   }
 }

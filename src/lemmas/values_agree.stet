@@ -1,14 +1,14 @@
 // A proof that a heap game's solver, which plays by the listed moves, finds the same values as
 // working from the rules does. Nothing here is compiled.
 
-import ./heap_game { HeapGame, HeapSize, Rule }
-import ./heap_moves { allows, are_the_moves }
-import ./heap_values { is_right, rule_can_leave }
-import ./pattern { Pattern }
-import ./routes
-import ./solved { has_all, is_solved, total }
-import ./solver { Solver }
-import ./values { Value }
+import ../heap_game { HeapGame, HeapSize, Rule }
+import ../spec/rule_moves { allows, are_the_moves }
+import ../spec/heap_values { is_right, rule_can_leave }
+import ../pattern { Pattern }
+import ../spec/routes
+import ../spec/known_values { has_all, is_solved, total }
+import ../solver { Solver }
+import ../values { Value }
 
 // No heap up to this one has more moves than a list can hold. A solver couldn't finish otherwise.
 pub spec fn can_list_moves(game: HeapGame, largest: HeapSize) -> Bool {
@@ -98,7 +98,7 @@ proof fn leave_the_same(
     if smaller < heap { value == value_of(smaller) }
   }
 
-  claim solved.can_leave(known, moves, wanted)
+  claim known_values.can_leave(known, moves, wanted)
     == heap_values.can_leave(rules, heap, wanted, value_of)
 
   prove every leaves in moves {
@@ -108,14 +108,14 @@ proof fn leave_the_same(
   }
 
   prove every rule in rules {
-    if rule_can_leave(rule, heap, wanted, value_of) { solved.can_leave(known, moves, wanted) }
+    if rule_can_leave(rule, heap, wanted, value_of) { known_values.can_leave(known, moves, wanted) }
   } by {
     spec rest = heap - rule.count
     if rule.may_leave_none and rest == 0 { is_listed(rules, known, heap, moves, rule, []) }
     if rule.may_leave_one and rest > 0 { is_listed(rules, known, heap, moves, rule, [rest]) }
     if rule.may_leave_two {
       prove every part in 1..rest {
-        solved.can_leave(known, moves, value_of(part) ^ value_of(rest - part))
+        known_values.can_leave(known, moves, value_of(part) ^ value_of(rest - part))
       } by {
         spec smaller = min(part, rest - part)
         is_listed(rules, known, heap, moves, rule, [smaller, rest - smaller])
@@ -133,7 +133,7 @@ proof fn is_listed(
   leaves: List<HeapSize>,
 ) {
   require are_the_moves(rules, heap, moves), rules.has(rule), allows(rule, heap, leaves)
-  claim moves.has(leaves) and solved.can_leave(known, moves, total(known, leaves))
+  claim moves.has(leaves) and known_values.can_leave(known, moves, total(known, leaves))
 }
 
 // Every move leaves smaller heaps.

@@ -1,33 +1,33 @@
 // Which of all the legal moves a losing player stalls with. The claims about stalling are written
 // in these terms, and nothing here is compiled.
 
-import ./game_heap { GameHeap }
-import ./heap_moves
-import ./heap_position { HeapMove }
-import ./plain_moves { is_legal }
+import ../game_heap { GameHeap }
+import ./rule_moves
+import ../heap_position { HeapMove }
+import ./position_moves { is_legal }
 
 // The move is legal, and stalls better than any other that is.
-internal spec fn is_best(heaps: [GameHeap], move: HeapMove) -> Bool {
+pub spec fn is_best(heaps: [GameHeap], move: HeapMove) -> Bool {
   is_legal(heaps, move) and every other: HeapMove {
     if is_legal(heaps, other) and other != move { is_better(heaps, move, other) }
   }
 }
 
 // The larger heap is better, then the earlier one, then taking one counter, then the earlier move.
-internal spec fn is_better(heaps: [GameHeap], a: HeapMove, b: HeapMove) -> Bool {
+pub spec fn is_better(heaps: [GameHeap], a: HeapMove, b: HeapMove) -> Bool {
   require a.at < heaps.size, b.at < heaps.size
 
   if heaps[a.at].size != heaps[b.at].size { return heaps[a.at].size > heaps[b.at].size }
   if a.at != b.at { return a.at < b.at }
   if just_takes_one(a) != just_takes_one(b) { return just_takes_one(a) }
-  heap_moves.comes_before(a.leaves, b.leaves)
+  rule_moves.comes_before(a.leaves, b.leaves)
 }
 
-internal spec fn just_takes_one(move: HeapMove) -> Bool { move.taken == 1 and move.leaves.size < 2 }
+pub spec fn just_takes_one(move: HeapMove) -> Bool { move.taken == 1 and move.leaves.size < 2 }
 
 // The move is a legal one in this heap, which has that index.
-internal spec fn is_move_of(at: Size, heap: GameHeap, move: HeapMove) -> Bool {
+pub spec fn is_move_of(at: Size, heap: GameHeap, move: HeapMove) -> Bool {
   move.at == at
-    and heap_moves.is_legal(heap.pattern.game.rules, heap.size, move.leaves)
+    and rule_moves.is_legal(heap.pattern.game.rules, heap.size, move.leaves)
     and move.taken == heap.size - move.leaves.sum()
 }

@@ -1,32 +1,22 @@
 // What it means for a heap's value to be right. The claims about heap games are written in these
 // terms, and nothing here is compiled.
 
-import ./heap_game { Rule }
-import ./values { Value }
+import ../heap_game { Rule }
+import ../values { Value }
 
 // The value is the smallest that no move from the heap leaves, given the values of smaller heaps.
 // Only one sequence of values satisfies this for every heap.
-internal spec fn is_right(
-  rules: [Rule],
-  heap: Int,
-  value: Value,
-  value_of: fn(Int) -> Value,
-) -> Bool {
+pub spec fn is_right(rules: [Rule], heap: Int, value: Value, value_of: fn(Int) -> Value) -> Bool {
   not can_leave(rules, heap, value, value_of) and every smaller: Value {
     if smaller < value { can_leave(rules, heap, smaller, value_of) }
   }
 }
 
-internal spec fn can_leave(
-  rules: [Rule],
-  heap: Int,
-  value: Value,
-  value_of: fn(Int) -> Value,
-) -> Bool {
+pub spec fn can_leave(rules: [Rule], heap: Int, value: Value, value_of: fn(Int) -> Value) -> Bool {
   any rule in rules { rule_can_leave(rule, heap, value, value_of) }
 }
 
-internal spec fn rule_can_leave(
+pub spec fn rule_can_leave(
   rule: Rule,
   heap: Int,
   value: Value,
@@ -40,16 +30,16 @@ internal spec fn rule_can_leave(
 }
 
 // Term n is the value of a heap of n counters.
-internal spec fn are_right(rules: [Rule], terms: [Value]) -> Bool {
+pub spec fn are_right(rules: [Rule], terms: [Value]) -> Bool {
   every heap in 0..terms.size { is_right(rules, heap, terms[heap], n => term(terms, n)) }
 }
 
 // `is_right` only asks about smaller heaps, so the 0 is never used.
-internal spec fn term(terms: [Value], heap: Int) -> Value {
+pub spec fn term(terms: [Value], heap: Int) -> Value {
   if 0 <= heap < terms.size { terms[heap] } else { 0 }
 }
 
-internal proof fn fewer_terms(rules: [Rule], terms: [Value], count: Int) {
+pub proof fn fewer_terms(rules: [Rule], terms: [Value], count: Int) {
   require 0 <= count <= terms.size, are_right(rules, terms)
   claim are_right(rules, terms[..count])
 }

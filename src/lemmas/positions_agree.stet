@@ -1,17 +1,17 @@
 // A proof that a position of one game's heaps has the same value and winning moves as that game's
 // solver gives. Nothing here is compiled.
 
-import ./agreement { can_list_moves }
-import ./game_heap { GameHeap }
-import ./heap_game { HeapSize }
-import ./heap_position { HeapMove, HeapPosition }
-import ./pattern { Pattern }
-import ./plain_moves { all_winning, are_in_order, wins }
-import ./plain_position { after, total }
-import ./solved { has_all, is_zero, replaced }
-import ./solver { Move, Solver }
-import ./heap_moves
-import ./routes
+import ./values_agree { can_list_moves }
+import ../game_heap { GameHeap }
+import ../heap_game { HeapSize }
+import ../heap_position { HeapMove, HeapPosition }
+import ../pattern { Pattern }
+import ../spec/position_moves { all_winning, are_in_order, wins }
+import ../spec/position_values { after, total }
+import ../spec/known_values { has_all, is_zero, replaced }
+import ../solver { Move, Solver }
+import ../spec/rule_moves
+import ../spec/routes
 
 // The heaps have these sizes and this pattern, and a solver could list their moves.
 pub spec fn are_heaps_of(heaps: [GameHeap], pattern: Pattern, sizes: [HeapSize]) -> Bool {
@@ -32,7 +32,7 @@ pub proof fn none_repeats(
   claim every size in sizes {
     every cycle: List<HeapSize> { not routes.leads_to_cycle(solver.moves_of, size, cycle) }
   } by {
-    agreement.no_heap_repeats(pattern.game, solver, size)
+    values_agree.no_heap_repeats(pattern.game, solver, size)
   }
 }
 
@@ -46,11 +46,11 @@ pub proof fn same_total(
     pattern.game.is_played_by(solver),
     has_all(solver.known, sizes)
   decreases sizes.size
-  claim total(heaps) == solved.total(solver.known, sizes)
+  claim total(heaps) == known_values.total(solver.known, sizes)
 
   if sizes.last() is some(last) {
     same_total(solver, heaps[..heaps.size - 1], pattern, sizes[..sizes.size - 1])
-    agreement.solver_matches_pattern(pattern.game, solver, pattern, last)
+    values_agree.solver_matches_pattern(pattern.game, solver, pattern, last)
   }
 }
 
@@ -83,7 +83,7 @@ pub proof fn same_winning_moves(
 
   require every at, size in sizes {
     every choice, leaves in solver.moves_of(size) {
-      if solved.total(solver.known, replaced(sizes, at, leaves)) == 0 {
+      if known_values.total(solver.known, replaced(sizes, at, leaves)) == 0 {
         any move in moves { move.at == at and move.choice == choice }
       }
     }
@@ -97,15 +97,15 @@ pub proof fn same_winning_moves(
   claim converted == all_winning(position)
 
   prove every size in sizes {
-    heap_moves.are_the_moves(pattern.game.rules, size, solver.moves_of(size))
-      and heap_moves.are_in_order(solver.moves_of(size))
+    rule_moves.are_the_moves(pattern.game.rules, size, solver.moves_of(size))
+      and rule_moves.are_in_order(solver.moves_of(size))
   }
 
   prove every move in moves { wins(position.heaps, as_heap_move(sizes, move)) } by {
     same_total_after(solver, position.heaps, pattern, sizes, move.at, move.leaves)
   }
 
-  plain_moves.is_the_winning_moves(position)
+  position_moves.is_the_winning_moves(position)
   prove every move in all_winning(position) { converted.has(move) } by {
     same_total_after(solver, position.heaps, pattern, sizes, move.at, move.leaves)
   }
@@ -126,9 +126,10 @@ proof fn same_total_after(
     pattern.game.is_played_by(solver),
     has_all(solver.known, sizes)
   require at < sizes.size, solver.moves_of(sizes[at]).has(leaves)
-  claim total(after(heaps, at, leaves)) == solved.total(solver.known, replaced(sizes, at, leaves))
+  claim total(after(heaps, at, leaves))
+    == known_values.total(solver.known, replaced(sizes, at, leaves))
 
-  prove heap_moves.is_legal(pattern.game.rules, sizes[at], leaves)
+  prove rule_moves.is_legal(pattern.game.rules, sizes[at], leaves)
 
   same_total(solver, after(heaps, at, leaves), pattern, replaced(sizes, at, leaves))
 }

@@ -1,7 +1,7 @@
 // What it means for a table of pieces' values to be right. The solver's claims are written in these
 // terms, and nothing here is compiled.
 
-import ./values { Value }
+import ../values { Value }
 
 // The exclusive or of the pieces' values.
 pub spec fn total<Piece: Key + Copy>(known: Map<Piece, Value>, pieces: [Piece]) -> Value {
@@ -68,7 +68,7 @@ pub spec fn only_grew<Piece: Key + Copy>(
   }
 }
 
-internal proof fn total_is_kept<Piece: Key + Copy>(
+pub proof fn total_is_kept<Piece: Key + Copy>(
   before: Map<Piece, Value>,
   after: Map<Piece, Value>,
   pieces: [Piece],
@@ -77,7 +77,7 @@ internal proof fn total_is_kept<Piece: Key + Copy>(
   claim has_all(after, pieces) and total(after, pieces) == total(before, pieces)
 }
 
-internal proof fn stays_solved<Piece: Key + Copy>(
+pub proof fn stays_solved<Piece: Key + Copy>(
   before: Map<Piece, Value>,
   after: Map<Piece, Value>,
   piece: Piece,
@@ -109,7 +109,7 @@ proof fn total_of_joined<Piece: Key + Copy>(
   }
 }
 
-internal proof fn total_after_move<Piece: Key + Copy>(
+pub proof fn total_after_move<Piece: Key + Copy>(
   known: Map<Piece, Value>,
   pieces: [Piece],
   at: Int,
@@ -132,7 +132,7 @@ internal proof fn total_after_move<Piece: Key + Copy>(
 }
 
 // The index of a piece whose value falls when it's combined with `change`, or -1.
-internal spec fn piece_to_lower<Piece: Key + Copy>(
+pub spec fn piece_to_lower<Piece: Key + Copy>(
   known: Map<Piece, Value>,
   pieces: [Piece],
   change: Value,
@@ -147,7 +147,7 @@ internal spec fn piece_to_lower<Piece: Key + Copy>(
 }
 
 // This is Bouton's argument for Nim: if the total has the top bit of `change`, so does some piece.
-internal proof fn some_piece_can_be_lowered<Piece: Key + Copy>(
+pub proof fn some_piece_can_be_lowered<Piece: Key + Copy>(
   known: Map<Piece, Value>,
   pieces: [Piece],
   change: Value,
@@ -162,8 +162,8 @@ internal proof fn some_piece_can_be_lowered<Piece: Key + Copy>(
   }
 }
 
-internal proof fn regroup(a: Value, b: Value, c: Value) { claim (a ^ b) ^ c == a ^ (b ^ c) }
+pub proof fn regroup(a: Value, b: Value, c: Value) { claim (a ^ b) ^ c == a ^ (b ^ c) }
 
-internal proof fn cancels(front: Value, back: Value, was: Value, now: Value) {
+pub proof fn cancels(front: Value, back: Value, was: Value, now: Value) {
   claim (front ^ now ^ back == 0) == (now == front ^ was ^ back ^ was)
 }

@@ -1,21 +1,21 @@
 // Which moves a heap game's rules allow. The claims about listing them are written in these terms,
 // and nothing here is compiled.
 
-import ./heap_game { HeapSize, Rule }
+import ../heap_game { HeapSize, Rule }
 
 // The moves are all those that the rules allow from the heap, and no others.
-internal spec fn are_the_moves(rules: [Rule], heap: Int, moves: [List<HeapSize>]) -> Bool {
+pub spec fn are_the_moves(rules: [Rule], heap: Int, moves: [List<HeapSize>]) -> Bool {
   (every leaves in moves { is_legal(rules, heap, leaves) }) and every leaves: List<HeapSize> {
     if is_legal(rules, heap, leaves) { moves.has(leaves) }
   }
 }
 
-internal spec fn is_legal(rules: [Rule], heap: Int, leaves: [Int]) -> Bool {
+pub spec fn is_legal(rules: [Rule], heap: Int, leaves: [Int]) -> Bool {
   any rule in rules { allows(rule, heap, leaves) }
 }
 
 // No heap that's left is empty, and the smaller of two comes first.
-internal spec fn allows(rule: Rule, heap: Int, leaves: [Int]) -> Bool {
+pub spec fn allows(rule: Rule, heap: Int, leaves: [Int]) -> Bool {
   rest = heap - rule.count
   match leaves {
     [] => rule.may_leave_none and rest == 0
@@ -26,14 +26,14 @@ internal spec fn allows(rule: Rule, heap: Int, leaves: [Int]) -> Bool {
 }
 
 // It's a strict order, so no move is listed twice.
-internal spec fn are_in_order(moves: [List<HeapSize>]) -> Bool {
+pub spec fn are_in_order(moves: [List<HeapSize>]) -> Bool {
   every later in 0..moves.size {
     every earlier in 0..later { comes_before(moves[earlier], moves[later]) }
   }
 }
 
 // The smaller take comes first, then the move that leaves fewer heaps, then the less even split.
-internal spec fn comes_before(a: [HeapSize], b: [HeapSize]) -> Bool {
+pub spec fn comes_before(a: [HeapSize], b: [HeapSize]) -> Bool {
   if a.sum() != b.sum() { return a.sum() > b.sum() }
   if a.size != b.size { return a.size < b.size }
   a.size == 2 and a[0] < b[0]

@@ -1,8 +1,8 @@
 // How play leads from one piece to another. The claims about refusals are written in these terms,
 // and nothing here is compiled.
 
-import ./solved { is_solved, leads_to, rank }
-import ./values { Value }
+import ./known_values { is_solved, leads_to, rank }
+import ../values { Value }
 
 // No piece that play can get to from this one ever comes back.
 pub spec fn never_repeats<Piece: Key + Copy>(
@@ -63,7 +63,7 @@ pub spec fn is_route<Piece: Key + Copy>(
   every i in 1..route.size { leads_to(moves_of(route[i - 1]), route[i]) }
 }
 
-internal spec fn is_route_from<Piece: Key + Copy>(
+pub spec fn is_route_from<Piece: Key + Copy>(
   moves_of: fn(Piece) -> List<List<Piece>>,
   position: [Piece],
   route: [Piece],
@@ -71,7 +71,7 @@ internal spec fn is_route_from<Piece: Key + Copy>(
   route.size > 0 and position.has(route[0]) and is_route(moves_of, route)
 }
 
-internal proof fn closes_a_cycle<Piece: Key + Copy>(
+pub proof fn closes_a_cycle<Piece: Key + Copy>(
   moves_of: fn(Piece) -> List<List<Piece>>,
   route: List<Piece>,
   first: Int,
@@ -83,7 +83,7 @@ internal proof fn closes_a_cycle<Piece: Key + Copy>(
   reaches_its_end(moves_of, route[first..=first])
 }
 
-internal proof fn leads_on_to_cycle<Piece: Key + Copy>(
+pub proof fn leads_on_to_cycle<Piece: Key + Copy>(
   moves_of: fn(Piece) -> List<List<Piece>>,
   route: List<Piece>,
   earlier: Int,
@@ -125,7 +125,7 @@ proof fn reaches_its_end<Piece: Key + Copy>(
   prove connects(moves_of, Route { pieces: route }, route[0], route[route.size - 1])
 }
 
-internal proof fn solved_never_repeats<Piece: Key + Copy>(
+pub proof fn solved_never_repeats<Piece: Key + Copy>(
   moves_of: fn(Piece) -> List<List<Piece>>,
   known: Map<Piece, Value>,
   start: Piece,
@@ -141,7 +141,7 @@ internal proof fn solved_never_repeats<Piece: Key + Copy>(
 }
 
 // Among the pieces that have a height, which is 0 or more, each move leaves only lower ones.
-internal spec fn always_falls<Piece: Key + Copy>(
+pub spec fn always_falls<Piece: Key + Copy>(
   moves_of: fn(Piece) -> List<List<Piece>>,
   height: fn(Piece) -> Int,
 ) -> Bool {
@@ -153,7 +153,7 @@ internal spec fn always_falls<Piece: Key + Copy>(
 }
 
 // A cycle would have to fall all the way around.
-internal proof fn falling_never_repeats<Piece: Key + Copy>(
+pub proof fn falling_never_repeats<Piece: Key + Copy>(
   moves_of: fn(Piece) -> List<List<Piece>>,
   height: fn(Piece) -> Int,
   start: Piece,
