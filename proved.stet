@@ -1,9 +1,11 @@
 // This file is only here for its proofs, which are about several calls that a user might make.
 
 import ./grundy { HeapGame, HeapPosition, HeapSize, Move, Pattern, Player, Solver }
-import ./src/lemmas/values_agree
-import ./src/spec/position_moves
+import ./src/game_heap { GameHeap }
+import ./src/heap_position { HeapMove }
 import ./src/lemmas/positions_agree { are_heaps_of, as_heap_move }
+import ./src/lemmas/values_agree
+import ./src/spec/position_moves { is_legal }
 
 fn look_up(piece: Int, rules: Map<Int, List<List<Int>>>) -> List<List<Int>> {
   rules.get(piece) else []
@@ -93,6 +95,20 @@ pub fn move_is_given_until_the_end(position: HeapPosition, at: Int, leaves: [Int
   claim result
 
   _ = position.after(at, leaves) catch _ { return true }
-  proof position_moves.accepted_is_legal(position.heaps, at, leaves)
+  proof accepted_is_legal(position.heaps, at, leaves)
   position.move_to_play() is not none
+}
+
+// A move that a position accepts is a legal one, once its smaller heap is put first.
+proof fn accepted_is_legal(heaps: [GameHeap], at: Size, leaves: [Int]) {
+  require at < heaps.size, position_moves.accepts(heaps[at], leaves)
+  claim any move: HeapMove { is_legal(heaps, move) }
+
+  spec ordered: [HeapSize] = match leaves {
+    [only] => [only]
+    [a, b] => [min(a, b), max(a, b)]
+    else => []
+  }
+
+  prove is_legal(heaps, HeapMove { at, taken: heaps[at].size - leaves.sum(), leaves: ordered })
 }

@@ -4,9 +4,10 @@
 // it splits the rest, or 0 if it doesn't. From the pattern's start on, both sides of a split repeat
 // their values, so one period of cuts stands for all the larger ones.
 
-import ./spec/every_cut { cuts_between }
 import ./heap_game { HeapSize, Rule }
+import ./lemmas/cuts_repeat
 import ./pattern { Pattern }
+import ./spec/every_cut { cuts_between }
 import ./values { Value }
 
 // A rising sequence of `count` cuts. After the early ones it goes round the cycle, and adds a
@@ -41,8 +42,8 @@ internal fn find(pattern: Pattern, heap: HeapSize, rule: Rule, wanted: Value) ->
   cycle = try_each(pattern, rest, wanted, start, min(start + period, end))
   in_last_round = cycle.count(cut => cut < start + (end - start) % period)
   count = early.size + (end - start) / period * cycle.size + in_last_round
-  proof every_cut.joins(pattern.values(), rest, wanted, first, start, end)
-  proof every_cut.go_round(pattern.values(), rest, wanted, start, end, min(start + period, end))
+  proof cuts_repeat.joins(pattern.values(), rest, wanted, first, start, end)
+  proof cuts_repeat.go_round(pattern.values(), rest, wanted, start, end, min(start + period, end))
   Cuts { early, cycle, period, count }
 }
 

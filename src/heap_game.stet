@@ -1,12 +1,13 @@
 // The rules of heap games with limited takes, which are known as finite octal games.
 
-import ./spec/rule_moves { allows, are_in_order }
-import ./spec/heap_values
+import ./lemmas/reading_rules
 import ./pattern { Pattern }
 import ./sequence
 import ./solver { Solver }
-import ./values { Value }
+import ./spec/heap_values
+import ./spec/rule_moves { allows, are_in_order }
 import ./spec/written_rules { digit_for, is_octal_code, stands_for }
+import ./values { Value }
 
 // The number of counters in a heap.
 pub type HeapSize = Int where it >= 0
@@ -62,7 +63,7 @@ pub fn HeapGame.subtraction(counts: [Int]) -> HeapGame fails InvalidRules {
   var distinct = counts.sorted()
   distinct.dedup()
   rules = distinct.map(count => Rule.new(count, digit: 3))
-  proof written_rules.one_rule_per_count(rules, counts)
+  proof reading_rules.one_rule_per_count(rules, counts)
   HeapGame { rules }
 }
 
@@ -90,7 +91,7 @@ pub fn HeapGame.octal(code: Str) -> HeapGame fails InvalidRules {
     if digit != 0 { rules.push(Rule.new(count, digit)) }
   }
 
-  proof written_rules.one_rule_per_digit(rules, code)
+  proof reading_rules.one_rule_per_digit(rules, code)
   HeapGame { rules }
 }
 

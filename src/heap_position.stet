@@ -3,10 +3,12 @@
 import ./cuts
 import ./game_heap { GameHeap }
 import ./heap_game { HeapSize }
-import ./spec/position_moves { all_winning, in_first_heaps, listed_before, page_of }
-import ./spec/position_values { may_leave, total }
-import ./spec/best_stall
+import ./lemmas/list_is_right
 import ./solver { Player }
+import ./spec/best_stall
+import ./spec/position_moves { accepts, page_of }
+import ./spec/position_values { total }
+import ./spec/winning_list { all_winning, in_first_heaps, listed_before }
 import ./stalling
 import ./values { Value }
 
@@ -67,7 +69,7 @@ pub fn HeapPosition.winner(self) -> Player {
   claim (result == :second) == (total(@heaps) == 0)
   claim (result == :second) == all_winning(self).is_empty()
 
-  proof position_moves.is_empty_at_zero(self)
+  proof list_is_right.is_empty_at_zero(self)
   if @combined_value() == 0 { :second } else { :first }
 }
 
@@ -78,7 +80,7 @@ pub fn HeapPosition.winning_move_count(self) -> Int fails TooManyMoves {
   claim never panics
 
   combined = @combined_value()
-  proof position_moves.is_empty_at_zero(self)
+  proof list_is_right.is_empty_at_zero(self)
   if combined == 0 { return 0 }
 
   var count = 0
@@ -88,7 +90,7 @@ pub fn HeapPosition.winning_move_count(self) -> Int fails TooManyMoves {
     for done, rule in heap.game().rules {
       invariant count == listed_before(self, at, done).size
 
-      proof position_moves.comes_next(self, at, done)
+      proof list_is_right.comes_next(self, at, done)
 
       // A move wins if what it leaves cancels the other heaps.
       winning = cuts.find(heap.pattern.value, heap.size, rule, combined ^ heap.value())
@@ -108,8 +110,8 @@ pub fn HeapPosition.winning_moves(self, skip: MoveCount, limit: MoveCount) -> Li
   claim never panics
 
   combined = @combined_value()
-  proof position_moves.is_the_winning_moves(self)
-  proof position_moves.is_empty_at_zero(self)
+  proof list_is_right.is_the_winning_moves(self)
+  proof list_is_right.is_empty_at_zero(self)
   if combined == 0 { return [] }
 
   var page = List<HeapMove>(), to_skip = skip
@@ -121,7 +123,7 @@ pub fn HeapPosition.winning_moves(self, skip: MoveCount, limit: MoveCount) -> Li
       invariant page == page_of(listed_before(self, at, done), skip, limit)
       invariant to_skip == max(skip - listed_before(self, at, done).size, 0)
 
-      proof position_moves.comes_next(self, at, done)
+      proof list_is_right.comes_next(self, at, done)
       if page.size == limit { return page }
 
       winning = cuts.find(heap.pattern.value, heap.size, rule, combined ^ heap.value())
@@ -129,7 +131,7 @@ pub fn HeapPosition.winning_moves(self, skip: MoveCount, limit: MoveCount) -> Li
       to = from + Int(min(limit - page.size, winning.count - from))
       to_skip -= from
       spec earlier = page
-      spec moves = position_moves.by_rule(at, heap, rule, combined ^ heap.value())
+      spec moves = winning_list.by_rule(at, heap, rule, combined ^ heap.value())
       for index in from..to {
         invariant page == earlier + moves[from..index]
 
@@ -156,7 +158,7 @@ pub fn HeapPosition.move_to_play(self) -> HeapMove? {
 
   claim never panics
 
-  proof position_moves.is_empty_at_zero(self)
+  proof list_is_right.is_empty_at_zero(self)
   [move] = @winning_moves(skip: 0, limit: 1) else return stalling.find(@heaps)
   move
 }
@@ -167,7 +169,7 @@ pub fn HeapPosition.after(self, at: Int, leaves: [Int]) -> HeapPosition fails Il
   claim never panics
   claim if at < 0 or at >= @heaps.size {
     fails IllegalMove(:no_such_heap)
-  } else if not may_leave(@heaps[at], leaves) {
+  } else if not accepts(@heaps[at], leaves) {
     fails IllegalMove(:not_allowed)
   } else {
     succeeds and result.heaps == position_values.after(@heaps, at, leaves)

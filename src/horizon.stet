@@ -2,8 +2,7 @@
 // first, and a few steps down an endless line of play can overflow or fill memory.
 
 import ./refusals { Refusals }
-import ./spec/routes { is_route, is_route_from }
-import ./spec/known_values { leads_to }
+import ./spec/routes { is_route, is_route_from, leads_to }
 import ./values { Value }
 import ./walk { Walk }
 

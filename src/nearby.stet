@@ -2,8 +2,7 @@
 // sent to any distance, but what it gets to depends on the order of the moves.
 
 import ./refusals { Refusals }
-import ./spec/routes { is_route, is_route_from }
-import ./spec/known_values { leads_to }
+import ./spec/routes { is_route, is_route_from, leads_to }
 import ./values { Value }
 
 // For each piece, some of those that its moves leave.

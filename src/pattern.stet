@@ -2,9 +2,9 @@
 // repeat forever.
 
 import ./heap_game { HeapGame, HeapSize, Rule }
-import ./spec/heap_values { are_right, is_right }
-import ./lemmas/periodicity { Repeating }
+import ./lemmas/periodicity
 import ./sequence
+import ./spec/heap_values { Repeating, are_right, is_right }
 import ./values { Value }
 
 // A proven pattern: from a heap of `start` counters on, adding `period` more never changes the
@@ -100,7 +100,7 @@ fn proven_pattern(game: HeapGame, terms: [Value]) -> Pattern? {
     start = terms.size - period - matches[period]
     if reach.terms_needed(start, period) is some(needed) and needed <= terms.size {
       spec values = Repeating { terms: terms[..needed], start, period }
-      proof heap_values.fewer_terms(rules, terms, needed)
+      proof periodicity.fewer_terms(rules, terms, needed)
       prove every heap: HeapSize { is_right(rules, heap, values.at(heap), n => values.at(n)) } by {
         periodicity.holds_forever(rules, values, heap)
       }

@@ -1,6 +1,7 @@
 // Remembers which pieces lead to a cycle, so that a later search can stop at the first that it
 // meets.
 
+import ./lemmas/repetition
 import ./spec/routes { is_route, leads_to_cycle }
 
 // For each piece, a cycle that play can reach from it. Many pieces share each one.
@@ -25,7 +26,7 @@ internal fn remember<Piece: Key + Copy + Owned>(
 
   (end, cycle) = first_cycle(moves_of, refused, route)
   for at in 0..end {
-    proof routes.leads_on_to_cycle(moves_of, route, at, end, cycle.value)
+    proof repetition.leads_on_to_cycle(moves_of, route, at, end, cycle.value)
     refused[route[at]] = cycle
   }
 
@@ -47,7 +48,7 @@ fn first_cycle<Piece: Key + Copy + Owned>(
 
     if refused.get(piece) is some(cycle) { return (at, cycle) }
     if passed.position(piece) is some(first) {
-      proof routes.closes_a_cycle(moves_of, route, first, at)
+      proof repetition.closes_a_cycle(moves_of, route, first, at)
       return (at, Frozen.of(copy route[first..at]))
     }
 

@@ -2,7 +2,7 @@
 // it never builds a list of moves.
 
 import ./heap_game { Rule }
-import ./spec/heap_values { are_right, can_leave, is_right, rule_can_leave, term }
+import ./spec/heap_values { are_right, is_right, rule_can_leave, term }
 import ./values { Value }
 
 // Adds terms until there are `count`, where term n is the value of a heap of n counters.

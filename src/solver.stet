@@ -1,12 +1,13 @@
 // Works out the values of a game's pieces, remembers them, and plays by them.
 
+import ./lemmas/piece_totals { stays_solved, total_is_kept }
+import ./lemmas/repetition
+import ./lemmas/sprague_grundy
 import ./lookout { Lookout }
-import ./spec/perfect_play { can_win }
 import ./refusals { Refusals }
+import ./spec/known_values { has_all, is_solved, is_zero, only_grew, replaced, total }
+import ./spec/perfect_play { can_win }
 import ./spec/routes { leads_to_cycle, never_repeats }
-import ./spec/known_values {
-  has_all, is_solved, is_zero, replaced, only_grew, stays_solved, total, total_is_kept,
-}
 import ./values { Value, smallest_missing }
 import ./visit { Visit, finishing_solves, stays_right }
 
@@ -76,7 +77,7 @@ pub fn Solver.value(edit self, piece: Piece) -> Value fails Repeats<Piece> {
     @explore([piece], 0, edit lookout)
   }
 
-  proof routes.solved_never_repeats(@moves_of, @known, piece)
+  proof repetition.solved_never_repeats(@moves_of, @known, piece)
   @known[piece]
 }
 
@@ -100,7 +101,7 @@ pub fn Solver.combined_value(edit self, pieces: [Piece]) -> Value fails Repeats<
     if not @known.has(piece) { @explore(pieces, at, edit lookout) }
     lookout.finish_piece()
     combined ^= @known[piece]
-    proof routes.solved_never_repeats(@moves_of, @known, piece)
+    proof repetition.solved_never_repeats(@moves_of, @known, piece)
     proof total_is_kept(before, @known, pieces[..at])
   }
 
@@ -127,7 +128,7 @@ pub fn Solver.winner(edit self, pieces: [Piece]) -> Player fails Repeats<Piece> 
   }
 
   combined = @combined_value(pieces)
-  proof perfect_play.zero_decides(@moves_of, @known, pieces)
+  proof sprague_grundy.zero_decides(@moves_of, @known, pieces)
   if combined == 0 { :second } else { :first }
 }
 
@@ -184,15 +185,15 @@ pub fn Solver.winning_moves(edit self, pieces: [Piece]) -> List<Move<Piece>> fai
           == can_win(@moves_of, replaced(pieces, at, leaves), :second)
     }
   } by {
-    known_values.total_after_move(@known, pieces, at, leaves)
-    perfect_play.zero_decides(@moves_of, @known, replaced(pieces, at, leaves))
+    piece_totals.total_after_move(@known, pieces, at, leaves)
+    sprague_grundy.zero_decides(@moves_of, @known, replaced(pieces, at, leaves))
   }
 
   var found = List<Move<Piece>>()
   if combined == 0 { return found }
 
-  spec lowered = known_values.piece_to_lower(@known, pieces, combined)
-  proof known_values.some_piece_can_be_lowered(@known, pieces, combined)
+  spec lowered = piece_totals.piece_to_lower(@known, pieces, combined)
+  proof piece_totals.some_piece_can_be_lowered(@known, pieces, combined)
   prove known_values.can_leave(
     @known,
     @moves_of(pieces[lowered]),
@@ -277,7 +278,7 @@ fn Solver.explore(edit self, position: [Piece], at: Size, edit lookout: Lookout<
     invariant every piece, _ in @known { is_solved(@known, piece, @moves_of(piece)) }
     invariant if path.is_empty() { @known.has(start) } else { path.key_at(0) == start }
     invariant every i in 1..path.size {
-      known_values.leads_to(@moves_of(path.key_at(i - 1)), path.key_at(i))
+      routes.leads_to(@moves_of(path.key_at(i - 1)), path.key_at(i))
     }
 
     invariant every piece, _ in path { not @known.has(piece) }

@@ -2,10 +2,10 @@
 
 import ./cuts
 import ./game_heap { GameHeap }
-import ./spec/rule_moves
 import ./heap_position { HeapMove }
-import ./spec/position_moves { is_legal }
 import ./spec/best_stall { is_best, is_better, is_move_of, just_takes_one }
+import ./spec/position_moves { is_legal }
+import ./spec/rule_moves
 
 // Stalls in the largest heap that has a move, or the first of several that are as large.
 internal fn find(heaps: [GameHeap]) -> HeapMove? {

@@ -1,6 +1,8 @@
 // One piece's part in the solver's search, which can pause while another piece is solved.
 
-import ./spec/known_values { has_all, is_solved, only_grew, total, total_is_kept }
+import ./lemmas/piece_totals { total_is_kept }
+import ./spec/known_values { has_all, is_solved, only_grew, total }
+import ./spec/routes
 import ./values { Value }
 
 // How far the search has got through one piece's moves.
@@ -20,7 +22,7 @@ internal fn Visit.advance(edit self, known: Map<Piece, Value>) -> Piece? {
   proved require @is_right(known)
   claim @is_right(known) and @moves == old @moves
   claim if result is some(next) {
-    not known.has(next) and known_values.leads_to(@moves, next)
+    not known.has(next) and routes.leads_to(@moves, next)
   } else {
     @totals.size == @moves.size
   }

@@ -1,26 +1,16 @@
-// A proof of Guy and Smith's periodicity theorem. Nothing here is compiled.
+// Guy and Smith's periodicity theorem.
 //
 // Past a certain size, each move from a heap leaves some heap that's a full period into the
 // pattern. Taking a period off that one gives a move of the same value from a heap that's a period
 // smaller, and the other way round. So the two heaps have the same value.
 
 import ../heap_game { Rule }
-import ../spec/heap_values { are_right, can_leave, is_right, rule_can_leave, term }
+import ../spec/heap_values { Repeating, are_right, is_right, rule_can_leave, term }
 import ../values { Value }
 
-// The endless sequence that begins as `terms` does, and repeats from `start` on.
-pub spec data Repeating { terms: List<Value>, start: Int, period: Int }
-
-pub spec fn Repeating.at(self, heap: Int) -> Value {
-  opaque
-
-  if heap < @start or @period <= 0 { return term(@terms, heap) }
-  term(@terms, @start + (heap - @start) % @period)
-}
-
 // Whether the heap is past that size, for one rule's moves.
-pub spec fn Repeating.is_large(self, rule: Rule, heap: Int) -> Bool {
-  span = max(@start, 1) + @period
+spec fn is_large(values: Repeating, rule: Rule, heap: Int) -> Bool {
+  span = max(values.start, 1) + values.period
   heap - rule.count >= if rule.may_leave_two { 2 * span } else { span }
 }
 
@@ -33,7 +23,7 @@ pub proof fn holds_forever(rules: [Rule], values: Repeating, heap: Int) {
     values.terms[n] == values.terms[n - values.period]
   }
 
-  require every rule in rules { values.is_large(rule, values.terms.size) }
+  require every rule in rules { is_large(values, rule, values.terms.size) }
   decreases heap
   claim is_right(rules, heap, values.at(heap), n => values.at(n))
 
@@ -74,7 +64,7 @@ proof fn begins_with_terms(values: Repeating, heap: Int) {
 }
 
 proof fn has_the_same_moves(rule: Rule, values: Repeating, heap: Int, value: Value) {
-  require values.period > 0, values.is_large(rule, heap)
+  require values.period > 0, is_large(values, rule, heap)
   claim rule_can_leave(rule, heap, value, n => values.at(n))
     == rule_can_leave(rule, heap - values.period, value, n => values.at(n))
 
@@ -84,34 +74,39 @@ proof fn has_the_same_moves(rule: Rule, values: Repeating, heap: Int, value: Val
   if rule.may_leave_two {
     // Taking a period off the larger part of a split keeps its value.
     prove every part in 1..rest {
-      values.can_split(shorter, values.at(part) ^ values.at(rest - part))
+      can_split(values, shorter, values.at(part) ^ values.at(rest - part))
     } by {
       shrink_split(values, part, rest - part)  // That part is a full period past the start.
     }
 
     // So does adding one.
     prove every part in 1..shorter {
-      values.can_split(rest, values.at(part) ^ values.at(shorter - part))
+      can_split(values, rest, values.at(part) ^ values.at(shorter - part))
     } by {
       grow_split(values, part, shorter - part)  // The larger part has reached the start.
     }
   }
 }
 
-spec fn Repeating.can_split(self, rest: Int, value: Value) -> Bool {
-  any part in 1..rest { @at(part) ^ @at(rest - part) == value }
+spec fn can_split(values: Repeating, rest: Int, value: Value) -> Bool {
+  any part in 1..rest { values.at(part) ^ values.at(rest - part) == value }
 }
 
 proof fn shrink_split(values: Repeating, a: Int, b: Int) {
   require values.period > 0, a > 0, b > 0, a + b >= 2 * (max(values.start, 1) + values.period)
-  claim values.can_split(a + b - values.period, values.at(a) ^ values.at(b))
+  claim can_split(values, a + b - values.period, values.at(a) ^ values.at(b))
 
   if a >= b { repeats(values, a) } else { repeats(values, b) }
 }
 
 proof fn grow_split(values: Repeating, a: Int, b: Int) {
   require values.period > 0, a > 0, b > 0, a + b >= 2 * values.start
-  claim values.can_split(a + b + values.period, values.at(a) ^ values.at(b))
+  claim can_split(values, a + b + values.period, values.at(a) ^ values.at(b))
 
   if a >= b { repeats(values, a + values.period) } else { repeats(values, b + values.period) }
+}
+
+pub proof fn fewer_terms(rules: [Rule], terms: [Value], count: Int) {
+  require 0 <= count <= terms.size, are_right(rules, terms)
+  claim are_right(rules, terms[..count])
 }

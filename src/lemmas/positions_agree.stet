@@ -1,17 +1,18 @@
-// A proof that a position of one game's heaps has the same value and winning moves as that game's
-// solver gives. Nothing here is compiled.
+// A position of one game's heaps has the same value and winning moves as that game's solver gives.
 
-import ./values_agree { can_list_moves }
 import ../game_heap { GameHeap }
 import ../heap_game { HeapSize }
 import ../heap_position { HeapMove, HeapPosition }
 import ../pattern { Pattern }
-import ../spec/position_moves { all_winning, are_in_order, wins }
-import ../spec/position_values { after, total }
-import ../spec/known_values { has_all, is_zero, replaced }
 import ../solver { Move, Solver }
-import ../spec/rule_moves
+import ../spec/known_values { has_all, is_zero, replaced }
+import ../spec/position_moves { are_in_order, wins }
+import ../spec/position_values { after, total }
 import ../spec/routes
+import ../spec/rule_moves
+import ../spec/winning_list { all_winning }
+import ./list_is_right
+import ./values_agree { can_list_moves }
 
 // The heaps have these sizes and this pattern, and a solver could list their moves.
 pub spec fn are_heaps_of(heaps: [GameHeap], pattern: Pattern, sizes: [HeapSize]) -> Bool {
@@ -105,7 +106,7 @@ pub proof fn same_winning_moves(
     same_total_after(solver, position.heaps, pattern, sizes, move.at, move.leaves)
   }
 
-  position_moves.is_the_winning_moves(position)
+  list_is_right.is_the_winning_moves(position)
   prove every move in all_winning(position) { converted.has(move) } by {
     same_total_after(solver, position.heaps, pattern, sizes, move.at, move.leaves)
   }

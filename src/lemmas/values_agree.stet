@@ -1,14 +1,15 @@
-// A proof that a heap game's solver, which plays by the listed moves, finds the same values as
-// working from the rules does. Nothing here is compiled.
+// A heap game's solver, which plays by the listed moves, finds the same values as working from the
+// rules does.
 
 import ../heap_game { HeapGame, HeapSize, Rule }
-import ../spec/rule_moves { allows, are_the_moves }
-import ../spec/heap_values { is_right, rule_can_leave }
 import ../pattern { Pattern }
-import ../spec/routes
-import ../spec/known_values { has_all, is_solved, total }
 import ../solver { Solver }
+import ../spec/heap_values { is_right, rule_can_leave }
+import ../spec/known_values { has_all, is_solved, total }
+import ../spec/routes
+import ../spec/rule_moves { allows, are_the_moves }
 import ../values { Value }
+import ./repetition
 
 // No heap up to this one has more moves than a list can hold. A solver couldn't finish otherwise.
 pub spec fn can_list_moves(game: HeapGame, largest: HeapSize) -> Bool {
@@ -141,5 +142,5 @@ pub proof fn no_heap_repeats(game: HeapGame, solver: Solver<HeapSize>, heap: Hea
   require game.is_played_by(solver), can_list_moves(game, heap)
   claim every cycle: List<HeapSize> { not routes.leads_to_cycle(solver.moves_of, heap, cycle) }
 
-  routes.falling_never_repeats(solver.moves_of, n => if n <= heap { n } else { -1 }, heap)
+  repetition.falling_never_repeats(solver.moves_of, n => if n <= heap { n } else { -1 }, heap)
 }

@@ -1,10 +1,9 @@
-// Which of all the legal moves a losing player stalls with. The claims about stalling are written
-// in these terms, and nothing here is compiled.
+// Which of all the legal moves a losing player stalls with.
 
 import ../game_heap { GameHeap }
-import ./rule_moves
 import ../heap_position { HeapMove }
 import ./position_moves { is_legal }
+import ./rule_moves
 
 // The move is legal, and stalls better than any other that is.
 pub spec fn is_best(heaps: [GameHeap], move: HeapMove) -> Bool {

@@ -1,5 +1,4 @@
-// What it means for a heap's value to be right. The claims about heap games are written in these
-// terms, and nothing here is compiled.
+// What it means for the values of a heap game's heaps to be right, and for them to repeat.
 
 import ../heap_game { Rule }
 import ../values { Value }
@@ -39,7 +38,12 @@ pub spec fn term(terms: [Value], heap: Int) -> Value {
   if 0 <= heap < terms.size { terms[heap] } else { 0 }
 }
 
-pub proof fn fewer_terms(rules: [Rule], terms: [Value], count: Int) {
-  require 0 <= count <= terms.size, are_right(rules, terms)
-  claim are_right(rules, terms[..count])
+// The endless sequence that begins as `terms` does, and repeats from `start` on.
+pub spec data Repeating { terms: List<Value>, start: Int, period: Int }
+
+pub spec fn Repeating.at(self, heap: Int) -> Value {
+  opaque
+
+  if heap < @start or @period <= 0 { return term(@terms, heap) }
+  term(@terms, @start + (heap - @start) % @period)
 }

@@ -1,9 +1,7 @@
-// What it means to win, with no mention of values, and a proof of the Sprague-Grundy theorem, that
-// the combined value tells who does. Nothing here is compiled.
+// What it means to win, with no mention of values.
 
-import ./known_values { has_all, is_solved, rank, replaced, total }
 import ../solver { Player }
-import ../values { Value }
+import ./known_values { replaced }
 
 // Whatever the other player does, this one can make the game end with that one unable to move.
 pub spec fn can_win<Piece: Key + Copy>(
@@ -17,11 +15,11 @@ pub spec fn can_win<Piece: Key + Copy>(
 }
 
 // Unlike an Int in an `any`, this can be larger than 64 bits.
-spec data Turns { count: Int }
+pub spec data Turns { count: Int }
 
 // The first player needs one good move, and the second needs an answer to each. They swap places
 // after a move.
-spec fn can_win_within<Piece: Key + Copy>(
+pub spec fn can_win_within<Piece: Key + Copy>(
   moves_of: fn(Piece) -> List<List<Piece>>,
   pieces: [Piece],
   player: Player,
@@ -41,168 +39,4 @@ spec fn can_win_within<Piece: Key + Copy>(
       }
     }
   }
-}
-
-pub proof fn zero_decides<Piece: Key + Copy>(
-  moves_of: fn(Piece) -> List<List<Piece>>,
-  known: Map<Piece, Value>,
-  pieces: [Piece],
-) {
-  require every piece, _ in known { is_solved(known, piece, moves_of(piece)) }
-  require has_all(known, pieces)
-  claim can_win(moves_of, pieces, :first) == (total(known, pieces) != 0)
-  claim can_win(moves_of, pieces, :second) == (total(known, pieces) == 0)
-
-  spec lengths = lengths_by_rank(moves_of, known, known.size)
-  lengths_are_bounds(moves_of, known, known.size)
-  spec enough = Turns { count: length(known, lengths, pieces) }
-  zero_decides_within(moves_of, known, lengths, pieces, enough.count)
-  prove every limit: Turns {
-    not can_win_within(
-      moves_of,
-      pieces,
-      if total(known, pieces) == 0 { :first } else { :second },
-      limit.count,
-    )
-  } by {
-    zero_decides_within(moves_of, known, lengths, pieces, limit.count)
-  }
-}
-
-// Every move from zero leaves some other value, and from any other some move leaves zero.
-proof fn zero_decides_within<Piece: Key + Copy>(
-  moves_of: fn(Piece) -> List<List<Piece>>,
-  known: Map<Piece, Value>,
-  lengths: [Int],
-  pieces: [Piece],
-  turns: Int,
-) {
-  require every piece, _ in known { is_solved(known, piece, moves_of(piece)) }
-  require has_all(known, pieces), lengths.size == known.size, are_bounds(moves_of, known, lengths)
-  decreases max(turns, 0)
-  claim is_decided(moves_of, known, lengths, pieces, turns)
-
-  spec combined = total(known, pieces)
-  prove every at, piece in pieces {
-    every leaves in moves_of(piece) {
-      0 <= length(known, lengths, replaced(pieces, at, leaves)) < length(known, lengths, pieces)
-        and (total(known, replaced(pieces, at, leaves)) == 0)
-          == (total(known, leaves) == combined ^ known[piece])
-        and (turns <= 0
-          or is_decided(moves_of, known, lengths, replaced(pieces, at, leaves), turns - 1))
-    }
-  } by {
-    known_values.total_after_move(known, pieces, at, leaves)
-    a_move_shortens(known, lengths, pieces, at, leaves)
-    if turns > 0 {
-      zero_decides_within(moves_of, known, lengths, replaced(pieces, at, leaves), turns - 1)
-    }
-  }
-
-  if combined == 0 {
-    // Without this step the search is so long that it can fail in a project that imports this one.
-    prove every at, piece in pieces {
-      every leaves in moves_of(piece) {
-        turns <= 0 or not can_win_within(moves_of, replaced(pieces, at, leaves), :second, turns - 1)
-      }
-    } by {
-      prove total(known, leaves) != known[piece]  // No move keeps a piece's value.
-    }
-  } else {
-    spec lowered = pieces[known_values.piece_to_lower(known, pieces, combined)]
-    known_values.some_piece_can_be_lowered(known, pieces, combined)
-    can_leave_smaller(known, lowered, moves_of(lowered), combined ^ known[lowered])
-  }
-}
-
-proof fn can_leave_smaller<Piece: Key + Copy>(
-  known: Map<Piece, Value>,
-  piece: Piece,
-  moves: [List<Piece>],
-  smaller: Value,
-) {
-  require is_solved(known, piece, moves), smaller < known[piece]
-  claim known_values.can_leave(known, moves, smaller)
-}
-
-// The player whom the combined value is against can't win, and the other can if there's time.
-spec fn is_decided<Piece: Key + Copy>(
-  moves_of: fn(Piece) -> List<List<Piece>>,
-  known: Map<Piece, Value>,
-  lengths: [Int],
-  pieces: [Piece],
-  turns: Int,
-) -> Bool {
-  first_wins = can_win_within(moves_of, pieces, :first, turns)
-  second_wins = can_win_within(moves_of, pieces, :second, turns)
-  (if total(known, pieces) == 0 { not first_wins } else { not second_wins })
-    and (turns < length(known, lengths, pieces) or first_wins or second_wins)
-}
-
-// Play from these pieces can't last for more turns than this, if `lengths` are bounds.
-spec fn length<Piece: Key + Copy>(
-  known: Map<Piece, Value>,
-  lengths: [Int],
-  pieces: [Piece],
-) -> Int {
-  claim result >= 0
-
-  pieces.sum(piece => max(lengths.get(rank(known, piece)) else 0, 0))
-}
-
-// Each piece's length, which is at the index of its rank, is more than any of its moves leaves.
-spec fn are_bounds<Piece: Key + Copy>(
-  moves_of: fn(Piece) -> List<List<Piece>>,
-  known: Map<Piece, Value>,
-  lengths: [Int],
-) -> Bool {
-  lengths.size <= known.size and every i, bound in lengths {
-    every leaves in moves_of(known.key_at(i)) { length(known, lengths, leaves) < bound }
-  }
-}
-
-spec fn lengths_by_rank<Piece: Key + Copy>(
-  moves_of: fn(Piece) -> List<List<Piece>>,
-  known: Map<Piece, Value>,
-  count: Int,
-) -> [Int] {
-  require 0 <= count <= known.size
-  claim result.size == count
-
-  if count == 0 { return [] }
-  earlier = lengths_by_rank(moves_of, known, count - 1)
-  earlier + [1 + moves_of(known.key_at(count - 1)).sum(leaves => length(known, earlier, leaves))]
-}
-
-proof fn lengths_are_bounds<Piece: Key + Copy>(
-  moves_of: fn(Piece) -> List<List<Piece>>,
-  known: Map<Piece, Value>,
-  count: Int,
-) {
-  require 0 <= count <= known.size
-  require every piece, _ in known { is_solved(known, piece, moves_of(piece)) }
-  claim are_bounds(moves_of, known, lengths_by_rank(moves_of, known, count))
-
-  if count > 0 {
-    lengths_are_bounds(moves_of, known, count - 1)
-    spec earlier = lengths_by_rank(moves_of, known, count - 1)
-    spec lengths = lengths_by_rank(moves_of, known, count)
-    prove every i in 0..count {
-      every leaves in moves_of(known.key_at(i)) {
-        length(known, lengths, leaves) == length(known, earlier, leaves)
-      }
-    }
-  }
-}
-
-proof fn a_move_shortens<Piece: Key + Copy>(
-  known: Map<Piece, Value>,
-  lengths: [Int],
-  pieces: [Piece],
-  at: Int,
-  leaves: [Piece],
-) {
-  require 0 <= at < pieces.size
-  require length(known, lengths, leaves) < (lengths.get(rank(known, pieces[at])) else 0)
-  claim length(known, lengths, replaced(pieces, at, leaves)) < length(known, lengths, pieces)
 }

@@ -1,5 +1,4 @@
-// Which moves a heap game's rules allow. The claims about listing them are written in these terms,
-// and nothing here is compiled.
+// Which moves a heap game's rules allow from one heap, and the order that they're listed in.
 
 import ../heap_game { HeapSize, Rule }
 

@@ -1,8 +1,7 @@
-// What a caller's counts or octal code mean, as the moves that they allow. The claims about reading
-// them are written in these terms, and nothing here is compiled.
+// What a caller's counts or octal code mean, as the moves that they allow.
 
 import ../heap_game { HeapSize, Rule }
-import ./rule_moves { allows, is_legal }
+import ./rule_moves { is_legal }
 
 // A move takes one of the counts, and leaves what remains of the heap in one piece.
 pub spec fn are_subtraction(rules: [Rule], counts: [Int]) -> Bool {
@@ -19,7 +18,7 @@ pub spec fn are_octal(rules: [Rule], code: [u8]) -> Bool {
   every heap: HeapSize {
     every leaves: List<HeapSize> {
       is_legal(rules, heap, leaves)
-        == (is_tidy(leaves) and may_leave(digit_for(code, heap - leaves.sum()), leaves.size))
+        == (is_tidy(leaves) and digit_allows(digit_for(code, heap - leaves.sum()), leaves.size))
     }
   }
 }
@@ -29,7 +28,7 @@ spec fn is_tidy(leaves: [HeapSize]) -> Bool {
   (every left in leaves { left > 0 }) and every i in 1..leaves.size { leaves[i - 1] <= leaves[i] }
 }
 
-pub spec fn may_leave(digit: Int, heaps: Int) -> Bool {
+pub spec fn digit_allows(digit: Int, heaps: Int) -> Bool {
   match heaps {
     0 => digit is 1 | 3 | 5 | 7
     1 => digit is 2 | 3 | 6 | 7
@@ -57,25 +56,7 @@ pub spec fn point_in(code: [u8]) -> Int {
 }
 
 pub spec fn stands_for(rule: Rule, digit: Int) -> Bool {
-  rule.may_leave_none == may_leave(digit, 0)
-    and rule.may_leave_one == may_leave(digit, 1)
-    and rule.may_leave_two == may_leave(digit, 2)
-}
-
-pub proof fn one_rule_per_count(rules: [Rule], counts: [Int]) {
-  require every rule in rules { counts.has(rule.count) and stands_for(rule, 3) }
-  require every count in counts {
-    any rule in rules { rule.count == count }
-  }
-
-  claim are_subtraction(rules, counts)
-}
-
-pub proof fn one_rule_per_digit(rules: [Rule], code: [u8]) {
-  require every rule in rules { stands_for(rule, digit_for(code, rule.count)) }
-  require every count in 0..code.size {
-    digit_for(code, count) == 0 or any rule in rules { rule.count == count }
-  }
-
-  claim are_octal(rules, code)
+  rule.may_leave_none == digit_allows(digit, 0)
+    and rule.may_leave_one == digit_allows(digit, 1)
+    and rule.may_leave_two == digit_allows(digit, 2)
 }
