@@ -27,15 +27,21 @@ internal spec fn Cuts.item(self, index: Int) -> Int {
   @early.get(index) else every_cut.in_rounds(@cycle, @period, index - @early.size)
 }
 
+// One rule allows the cuts in `first..end`, which may be empty.
+internal fn allowed(heap: HeapSize, rule: Rule) -> (Int, Int) {
+  rest = heap - rule.count
+  may_stay_whole = (rule.may_leave_none and rest == 0) or (rule.may_leave_one and rest > 0)
+  first = if may_stay_whole { 0 } else { 1 }
+  end = if rule.may_leave_two and rest > 0 { rest / 2 + 1 } else { 1 }
+  (first, end)
+}
+
 // The cuts by which one rule leaves the wanted value.
 internal fn find(pattern: Pattern, heap: HeapSize, rule: Rule, wanted: Value) -> Cuts {
   claim result.are(every_cut.cuts_leaving(pattern.values(), heap, rule, wanted))
 
   rest = heap - rule.count
-  may_stay_whole = (rule.may_leave_none and rest == 0) or (rule.may_leave_one and rest > 0)
-  first = if may_stay_whole { 0 } else { 1 }
-  end = if rule.may_leave_two and rest > 0 { rest / 2 + 1 } else { 1 }
-
+  (first, end) = allowed(heap, rule)
   start = pattern.start.clamp(first, end)
   period = pattern.period
   early = try_each(pattern, rest, wanted, first, start)

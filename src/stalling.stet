@@ -3,7 +3,7 @@
 import ./cuts
 import ./game_heap { GameHeap }
 import ./heap_position { HeapMove }
-import ./spec/best_stall { is_best, is_better, is_move_of, just_takes_one }
+import ./spec/best_stall { is_best, is_better, just_takes_one }
 import ./spec/position_moves { is_legal }
 import ./spec/rule_moves
 
@@ -25,18 +25,19 @@ internal fn find(heaps: [GameHeap]) -> HeapMove? {
     }
 
     if best is some(move) and heap.size <= heaps[move.at].size { continue }
-    best = take_one(at, heap) else first_move(at, heap) else best
+    best = take_one(heaps, at) else first_move(heaps, at) else best
   }
 
   best
 }
 
 // The move that takes one counter and doesn't split the rest, if the heap's game allows it.
-fn take_one(at: Size, heap: GameHeap) -> HeapMove? {
+fn take_one(heaps: [GameHeap], at: Size) -> HeapMove? {
   claim every move: HeapMove {
-    (result == move) == (is_move_of(at, heap, move) and just_takes_one(move))
+    (result == move) == (move.at == at and is_legal(heaps, move) and just_takes_one(move))
   }
 
+  heap = heaps[at]
   if heap.size == 0 { return none }
   leaves = cuts.leaves(heap.size - 1, cut: 0)
   if not heap.game().has_move(heap.size, leaves) { return none }
@@ -44,23 +45,20 @@ fn take_one(at: Size, heap: GameHeap) -> HeapMove? {
 }
 
 // The first move that the heap's game would list, found without listing them.
-fn first_move(at: Size, heap: GameHeap) -> HeapMove? {
-  claim if result is some(first) { is_move_of(at, heap, first) }
+fn first_move(heaps: [GameHeap], at: Size) -> HeapMove? {
+  claim if result is some(first) { first.at == at and is_legal(heaps, first) }
   claim every other: HeapMove {
-    if is_move_of(at, heap, other) {
+    if other.at == at and is_legal(heaps, other) {
       result is some(first)
         and (other == first or rule_moves.comes_before(first.leaves, other.leaves))
     }
   }
 
+  heap = heaps[at]
   for rule in heap.game().rules {
-    rest = heap.size - rule.count
-    if (rule.may_leave_none and rest == 0) or (rule.may_leave_one and rest > 0) {
-      return HeapMove { at, taken: rule.count, leaves: cuts.leaves(rest, cut: 0) }
-    }
-
-    if rule.may_leave_two and rest >= 2 {
-      return HeapMove { at, taken: rule.count, leaves: cuts.leaves(rest, cut: 1) }
+    (cut, end) = cuts.allowed(heap.size, rule)
+    if cut < end {
+      return HeapMove { at, taken: rule.count, leaves: cuts.leaves(heap.size - rule.count, cut) }
     }
   }
 

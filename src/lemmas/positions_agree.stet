@@ -8,7 +8,7 @@ import ../solver { Move, Solver }
 import ../spec/known_values { has_all, is_zero, replaced }
 import ../spec/position_moves { are_in_order, wins }
 import ../spec/position_values { after, total }
-import ../spec/routes
+import ../spec/routes { never_repeats }
 import ../spec/rule_moves
 import ../spec/winning_list { all_winning }
 import ./list_is_right
@@ -30,9 +30,7 @@ pub proof fn none_repeats(
   sizes: [HeapSize],
 ) {
   require are_heaps_of(heaps, pattern, sizes), pattern.game.is_played_by(solver)
-  claim every size in sizes {
-    every cycle: List<HeapSize> { not routes.leads_to_cycle(solver.moves_of, size, cycle) }
-  } by {
+  claim every size in sizes { never_repeats(solver.moves_of, size) } by {
     values_agree.no_heap_repeats(pattern.game, solver, size)
   }
 }

@@ -6,7 +6,7 @@ import ../pattern { Pattern }
 import ../solver { Solver }
 import ../spec/heap_values { is_right, rule_can_leave }
 import ../spec/known_values { has_all, is_solved, total }
-import ../spec/routes
+import ../spec/routes { never_repeats }
 import ../spec/rule_moves { allows, are_the_moves }
 import ../values { Value }
 import ./repetition
@@ -140,7 +140,7 @@ proof fn is_listed(
 // Every move leaves smaller heaps.
 pub proof fn no_heap_repeats(game: HeapGame, solver: Solver<HeapSize>, heap: HeapSize) {
   require game.is_played_by(solver), can_list_moves(game, heap)
-  claim every cycle: List<HeapSize> { not routes.leads_to_cycle(solver.moves_of, heap, cycle) }
+  claim never_repeats(solver.moves_of, heap)
 
   repetition.falling_never_repeats(solver.moves_of, n => if n <= heap { n } else { -1 }, heap)
 }

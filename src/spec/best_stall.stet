@@ -23,10 +23,3 @@ pub spec fn is_better(heaps: [GameHeap], a: HeapMove, b: HeapMove) -> Bool {
 }
 
 pub spec fn just_takes_one(move: HeapMove) -> Bool { move.taken == 1 and move.leaves.size < 2 }
-
-// The move is a legal one in this heap, which has that index.
-pub spec fn is_move_of(at: Size, heap: GameHeap, move: HeapMove) -> Bool {
-  move.at == at
-    and rule_moves.is_legal(heap.pattern.game.rules, heap.size, move.leaves)
-    and move.taken == heap.size - move.leaves.sum()
-}
