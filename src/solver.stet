@@ -1,10 +1,10 @@
 // Works out the values of a game's pieces, remembers them, and plays by them.
 
+import ./cycles/lookout { Lookout }
+import ./cycles/refusals { Refusals }
 import ./lemmas/piece_totals { stays_solved, total_is_kept }
 import ./lemmas/repetition
 import ./lemmas/sprague_grundy
-import ./lookout { Lookout }
-import ./refusals { Refusals }
 import ./spec/known_values { has_all, is_solved, is_zero, only_grew, replaced, total }
 import ./spec/perfect_play { can_win }
 import ./spec/routes { leads_to_cycle, never_repeats }
@@ -298,7 +298,7 @@ fn Solver.explore(edit self, position: [Piece], at: Size, edit lookout: Lookout<
       }
 
       // This line of play may never end, so look for a closer cycle before following it.
-      if lookout.route_to_cycle(@moves_of, @known, @refused, position, at, next) is some(route) {
+      if lookout.look_before(@moves_of, @known, @refused, position, at, next) is some(route) {
         fail Repeats { cycle: refusals.remember(@moves_of, edit @refused, route) }
       }
 

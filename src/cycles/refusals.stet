@@ -1,13 +1,13 @@
 // Remembers which pieces lead to a cycle, so that a later search can stop at the first that it
 // meets.
 
-import ./lemmas/repetition
-import ./spec/routes { is_route, leads_to_cycle }
+import ../lemmas/repetition
+import ../spec/routes { is_route, leads_to_cycle }
 
 // For each piece, a cycle that play can reach from it. Many pieces share each one.
-internal type Refusals<Piece> = Map<Piece, Frozen<List<Piece>>>
+pub type Refusals<Piece> = Map<Piece, Frozen<List<Piece>>>
 
-internal spec fn are_real<Piece: Key + Copy + Owned>(
+pub spec fn are_real<Piece: Key + Copy + Owned>(
   moves_of: fn(Piece) -> List<List<Piece>>,
   refused: Refusals<Piece>,
 ) -> Bool {
@@ -16,7 +16,7 @@ internal spec fn are_real<Piece: Key + Copy + Owned>(
 
 // Takes a route that comes back to one of its own pieces, or gets to one that was refused. Returns
 // the cycle that it leads to, and remembers that for each piece on the way.
-internal fn remember<Piece: Key + Copy + Owned>(
+pub fn remember<Piece: Key + Copy + Owned>(
   moves_of: pure fn(Piece) -> List<List<Piece>>,
   edit refused: Refusals<Piece>,
   route: List<Piece>,

@@ -1,16 +1,16 @@
-// Looks for a cycle among the pieces that are nearest to a position. Unlike a Horizon, it can be
-// sent to any distance, but what it gets to depends on the order of the moves.
+// Looks for the cycles that aren't near. Unlike a Horizon, it can be sent to any distance, but what
+// it gets to depends on the order of the moves.
 
+import ../spec/routes { is_route, is_route_from, leads_to }
+import ../values { Value }
 import ./refusals { Refusals }
-import ./spec/routes { is_route, is_route_from, leads_to }
-import ./values { Value }
 
 // For each piece, some of those that its moves leave.
 type Links<Piece> = Map<Piece, List<Piece>>
 
 // If play can reach a cycle from the position, this finds a route that goes round one, or ends at a
 // refused piece, once `max_links` is large enough.
-internal fn route_to_cycle<Piece: Key + Copy + Owned>(
+internal fn find_route<Piece: Key + Copy + Owned>(
   moves_of: pure fn(Piece) -> List<List<Piece>>,
   known: Map<Piece, Value>,
   refused: Refusals<Piece>,

@@ -1,31 +1,34 @@
 // Watches for cycles that the solver's own search, which goes depth first, might never get to.
+//
+// It looks in three ways, each of which takes over once the one before can see no farther: with a
+// horizon around the position, with one around the piece being solved, and by the far search.
 
+import ../spec/routes { is_route_from }
+import ../values { Value }
+import ./far_search
 import ./horizon { Horizon }
-import ./nearby
 import ./refusals { Refusals }
-import ./spec/routes { is_route_from }
-import ./values { Value }
 
 // One serves a whole question, while the position's pieces are solved in turn.
-internal type Lookout<Piece: Key + Copy + Owned> {
+pub type Lookout<Piece: Key + Copy + Owned> {
   around_position: Horizon<Piece>,
   // The other pieces may crowd a cycle that's near this one out of the position's horizon.
   around_piece: Horizon<Piece>,
   pieces_met: Size = 1,
 }
 
-internal fn Lookout.new() -> Lookout<Piece> {
+pub fn Lookout.new() -> Lookout<Piece> {
   Lookout { around_position: Horizon.new(), around_piece: Horizon.new() }
 }
 
-internal fn Lookout.finish_piece(edit self) {
+pub fn Lookout.finish_piece(edit self) {
   @around_piece = Horizon.new()
   @pieces_met = 1
 }
 
 // Call this before the search from the piece at an index lists the moves of `next`. It may give a
 // route that goes round a cycle or ends at a refused piece.
-internal fn Lookout.route_to_cycle(
+pub fn Lookout.look_before(
   edit self,
   moves_of: pure fn(Piece) -> List<List<Piece>>,
   known: Map<Piece, Value>,
@@ -39,23 +42,24 @@ internal fn Lookout.route_to_cycle(
   claim if result is some(route) { is_route_from(moves_of, position, route) }
 
   @pieces_met += 1
-  if not @around_position.is_spent {
-    found = @around_position.route_to_cycle(moves_of, known, refused, position, next)
-    if found is not none or not @around_position.is_spent { return found }
+  var outlook = @around_position.widen_to(moves_of, known, refused, position, next)
+  if outlook is :out_of_sight and position.size > 1 {
+    outlook = @around_piece.widen_to(moves_of, known, refused, position[at..=at], next)
   }
 
-  if position.size > 1 and not @around_piece.is_spent {
-    found = @around_piece.route_to_cycle(moves_of, known, refused, position[at..=at], next)
-    if found is not none or not @around_piece.is_spent { return found }
+  match take outlook {
+    :clear => none
+    :cycle(route) => route
+    :out_of_sight => {
+      // Look each time that the solver's search has doubled. An eighth as many links as pieces
+      // keeps that cheap.
+      if not @pieces_met.is_power_of_two() { return none }
+      far_search.find_route(moves_of, known, refused, position[at..], @pieces_met / 8)
+    }
   }
-
-  // Past the horizons, look around each time that the search has doubled. An eighth as many links
-  // as pieces keeps that cheap.
-  if not @pieces_met.is_power_of_two() { return none }
-  nearby.route_to_cycle(moves_of, known, refused, position[at..], @pieces_met / 8)
 }
 
-internal spec fn Lookout.is_around(
+pub spec fn Lookout.is_around(
   self,
   moves_of: fn(Piece) -> List<List<Piece>>,
   position: [Piece],

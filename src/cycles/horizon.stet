@@ -1,9 +1,9 @@
 // Keeps the solver's search from going past a cycle that's near a position. That search goes depth
 // first, and a few steps down an endless line of play can overflow or fill memory.
 
+import ../spec/routes { is_route, is_route_from, leads_to }
+import ../values { Value }
 import ./refusals { Refusals }
-import ./spec/routes { is_route, is_route_from, leads_to }
-import ./values { Value }
 import ./walk { Walk }
 
 // A distance in moves is near if no more than this many pieces are within it. A game that ends has
@@ -24,38 +24,46 @@ internal type Horizon<Piece: Key + Copy + Owned> {
   came_from: List<Size?> = [],
   // How many are at less than that distance. There's no cycle among those.
   cleared: Size = 0,
-  // Whether it can't widen any more, and so lets the search go anywhere.
-  internal readonly is_spent: Bool = false,
+  // Whether it can't widen any more, because no room is left or no piece is farther.
+  is_spent: Bool = false,
 }
+
+// What a horizon can tell the search about its next piece.
+internal type Outlook<Piece: Owned> =
+  // No cycle is closer to the position than that piece.
+  | clear
+  // This route goes round a cycle, or ends at a refused piece.
+  | cycle(List<Piece>)
+  // The horizon is spent, and has no more to say about any piece.
+  | out_of_sight
 
 internal fn Horizon.new() -> Horizon<Piece> { Horizon {} }
 
-// Call this before listing the moves of `next`. If there's a near cycle that's closer than that
-// piece, it gives a route that goes round a cycle or ends at a refused piece.
-internal fn Horizon.route_to_cycle(
+// Widens until it has `next`, whose moves the search is about to list.
+internal fn Horizon.widen_to(
   edit self,
   moves_of: pure fn(Piece) -> List<List<Piece>>,
   known: Map<Piece, Value>,
   refused: Refusals<Piece>,
   position: [Piece],
   next: Piece,
-) -> List<Piece>? {
+) -> Outlook<Piece> {
   proved require @is_around(moves_of, position)
   claim @is_around(moves_of, position)
-  claim if result is some(route) { is_route_from(moves_of, position, route) }
+  claim if result is :cycle(route) { is_route_from(moves_of, position, route) }
 
   if @pieces.is_empty() {
     for piece in position {
-      if refused.has(piece) { return [piece] }
+      if refused.has(piece) { return :cycle([piece]) }
       if not known.has(piece) and not @pieces.has(piece) { @admit(piece, from: none) }
     }
   }
 
   while not @is_spent and not @pieces.has(next) {
-    if @widen(moves_of, known, refused, position) is some(route) { return route }
+    if @widen(moves_of, known, refused, position) is some(route) { return :cycle(route) }
   }
 
-  none
+  if @is_spent { :out_of_sight } else { :clear }
 }
 
 // Looks for a cycle among its pieces, and takes in those that are one move farther. Any cycle has
