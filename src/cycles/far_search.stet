@@ -1,12 +1,14 @@
 // Looks for the cycles that aren't near. Unlike a Horizon, it can be sent to any distance, but what
 // it gets to depends on the order of the moves.
 
-import ../spec/routes { is_route, is_route_from, leads_to }
+import ../spec/routes { is_route_from, leads_to }
 import ../values { Value }
+import ./reached { Reached }
 import ./refusals { Refusals }
+import ./walk { Link, Walk }
 
-// For each piece, some of those that its moves leave.
-type Links<Piece> = Map<Piece, List<Piece>>
+// For each piece that was reached, the indexes of some that its moves leave.
+type Links = List<List<Size>>
 
 // If play can reach a cycle from the position, this finds a route that goes round one, or ends at a
 // refused piece, once `max_links` is large enough.
@@ -19,32 +21,62 @@ internal fn find_route<Piece: Key + Copy + Owned>(
 ) -> List<Piece>? {
   claim if result is some(route) { is_route_from(moves_of, position, route) }
 
-  starts = position.first_items(max_links)
-  var links = nearest_links(moves_of, known, starts, max_links)
-  for start in starts {
-    if follow_links(moves_of, refused, edit links, start) is some(route) { return route }
+  var reached = Reached<Piece>.new()
+  for start in position.first_items(max_links) {
+    invariant reached.is_from(moves_of, position)
+
+    reached.add(start, from: none)
+  }
+
+  start_count = reached.pieces.size
+  links = spread(moves_of, known, position, edit reached, max_links)
+
+  var walk = Walk.new(reached.pieces.size)
+  for start in reverse 0..start_count { walk.add(Link { from: none, to: start }) }
+  while walk.advance() is some(step) {
+    invariant reached.is_walked_by(moves_of, walk)
+
+    if step.has_come_back or refused.has(reached.pieces.key_at(step.at)) {
+      return reached.route_along(moves_of, position, walk)
+    }
+
+    for to in links[step.at] { walk.add(Link { from: step.at, to }) }
   }
 
   none
 }
 
-// Goes breadth first. It skips the pieces that have a value, since they lead to no cycle.
-fn nearest_links<Piece: Key + Copy + Owned>(
+// Adds to the pieces breadth first, until it has listed `max_links` links. A piece that has a value
+// gets none, since it leads to no cycle.
+fn spread<Piece: Key + Copy + Owned>(
   moves_of: pure fn(Piece) -> List<List<Piece>>,
   known: Map<Piece, Value>,
-  starts: [Piece],
+  position: [Piece],
+  edit reached: Reached<Piece>,
   max_links: Size,
-) -> Links<Piece> {
-  claim are_real(moves_of, result)
+) -> Links {
+  proved require reached.is_from(moves_of, position)
+  claim reached.is_from(moves_of, position) and are_links(moves_of, reached, result)
 
-  var links = Links<Piece>(), waiting = Deque<Piece>(), room = max_links
-  for start in starts { waiting.push_back(start) }
-  while room > 0 and waiting.pop_front() is some(piece) {
-    if known.has(piece) or links.has(piece) { continue }
-    left = first_left(moves_of(piece), room)
+  var links = Links(), room = max_links
+  while links.size < reached.pieces.size {
+    invariant reached.is_from(moves_of, position) and are_links(moves_of, reached, links)
+
+    at = links.size
+    links.push([])
+    if room == 0 or known.has(reached.pieces.key_at(at)) { continue }
+
+    spec piece = reached.pieces.key_at(at)
+    left = first_left(moves_of(reached.pieces.key_at(at)), room)
     room -= left.size
-    for next in left { waiting.push_back(next) }
-    links[piece] = left
+    for next in left {
+      invariant reached.is_from(moves_of, position) and are_links(moves_of, reached, links)
+      invariant at < reached.pieces.size and reached.pieces.key_at(at) == piece
+
+      to = reached.pieces.position(next) else reached.pieces.size
+      if to == reached.pieces.size { reached.add(next, from: at) }
+      links[at].push(to)
+    }
   }
 
   links
@@ -55,46 +87,20 @@ fn first_left<Piece: Key + Copy + Owned>(moves: [List<Piece>], limit: Size) -> L
   claim result.size <= limit and every next in result { leads_to(moves, next) }
 
   var left = List<Piece>()
-  for leaves in moves { left.extend(leaves.first_items(limit - left.size)) }
+  for leaves in moves {
+    if left.size == limit { break }
+    left.extend(leaves.first_items(limit - left.size))
+  }
+
   left
 }
 
-// Goes depth first until it meets a piece on its own path, or a refused one. It removes each link
-// that it follows, so none is followed twice, even from another start.
-fn follow_links<Piece: Key + Copy + Owned>(
-  moves_of: pure fn(Piece) -> List<List<Piece>>,
-  refused: Refusals<Piece>,
-  edit links: Links<Piece>,
-  start: Piece,
-) -> List<Piece>? {
-  proved require are_real(moves_of, links)
-  claim are_real(moves_of, links)
-  claim if result is some(route) { route.first() == start and is_route(moves_of, route) }
-
-  var path = Set<Piece>()
-  path.add(start)
-  while not path.is_empty() {
-    invariant are_real(moves_of, links)
-    invariant path.is_empty() or path.key_at(0) == start
-    invariant every i in 1..path.size { leads_to(moves_of(path.key_at(i - 1)), path.key_at(i)) }
-
-    piece = path.key_at(path.size - 1)
-    if edit links.get(piece) is some(untried) and untried.pop() is some(next) {
-      if path.has(next) or refused.has(next) { return path.keys() + [next] }
-      path.add(next)
-    } else {
-      path.swap_remove(piece)
-    }
-  }
-
-  none
-}
-
-spec fn are_real<Piece: Key + Copy>(
+spec fn are_links<Piece: Key + Copy + Owned>(
   moves_of: fn(Piece) -> List<List<Piece>>,
-  links: Links<Piece>,
+  reached: Reached<Piece>,
+  links: Links,
 ) -> Bool {
-  every piece, left in links {
-    every next in left { leads_to(moves_of(piece), next) }
+  every from, targets in links {
+    every to in targets { reached.is_link(moves_of, from, to) }
   }
 }

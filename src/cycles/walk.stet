@@ -3,54 +3,79 @@
 
 type Mark = unseen | on_path | finished
 
+// A move from one piece leaves the other. A link from none is a place to start.
+internal data Link { from: Size?, to: Size }
+
 internal type Walk {
   marks: List<Mark>,
-  // The path, with the pieces that each of its own is waiting for above it.
-  stack: List<Size>,
-  // For each piece on the path, the one before it.
-  internal readonly came_from: List<Size?>,
+  // The pieces from a start to the one that the walk is at.
+  internal readonly path: List<Size> = [],
+  // The links that are still to be followed, from the last to the first.
+  waiting: List<Link> = [],
+  // Every link that it has been given.
+  internal readonly given: ProofOnly<List<Link>> = proof_only([]),
+}
+  // It only follows the links that it's given.
+  claim every link in @waiting { @given.has(link) }
+  claim every i in 1..@path.size { @given.has(Link { from: @path[i - 1], to: @path[i] }) }
+  claim every at in @path { at < @marks.size }
+  claim every at, mark in @marks { mark != :on_path or @path.has(at) }
+
+// The piece that a walk has got to, and whether that was already on its path.
+internal data Step { at: Size, has_come_back: Bool }
+
+internal fn Walk.new(piece_count: Size) -> Walk {
+  Walk { marks: List.filled(piece_count, Mark.unseen) }
 }
 
-// A walk over `count` pieces, which starts from each of those from `first` on.
-internal fn Walk.new(first: Size, count: Size) -> Walk {
-  claim result.came_from.size == count and every from in result.came_from { from is none }
+internal fn Walk.piece_count(self) -> Size { @marks.size }
 
-  Walk {
-    marks: List.filled(count, Mark.unseen),
-    stack: List.filled_by(count - first, index => Size(first + index)),
-    came_from: List.filled(count, none),
+internal fn Walk.is_on_path(self, at: Size) -> Bool { @marks[at] == :on_path }
+
+internal fn Walk.add(edit self, link: Link) {
+  if @marks[link.to] == :finished { return }
+  @waiting.push(link)
+  @given = proof_only(@given + [link])
+}
+
+// Follows the latest link to a piece that isn't finished. Add all of that piece's links before
+// calling this again.
+internal fn Walk.advance(edit self) -> Step? {
+  claim @given == old @given and @piece_count() == old @piece_count()
+  claim if result is some(step) {
+    @path.last() == step.at and (not step.has_come_back or @path[..@path.size - 1].has(step.at))
   }
-}
 
-// The next piece, all of whose links have to be added before this is called again.
-internal fn Walk.advance(edit self) -> Size? {
-  if @stack.size > 4 * @marks.size { @drop_duplicates() }
-  while @stack.last() is some(at) {
-    if @marks[at] == :unseen {
-      @marks[at] = :on_path
-      return at
-    }
-
-    @marks[at] = :finished
-    _ = @stack.pop()
+  if @waiting.size > most_links_per_piece * @marks.size { @drop_duplicates() }
+  while @waiting.pop() is some(link) {
+    @back_up_to(link.from)
+    mark = @marks[link.to]
+    if mark == :finished { continue }
+    @marks[link.to] = :on_path
+    @path.push(link.to)
+    return Step { at: link.to, has_come_back: mark == :on_path }
   }
 
   none
 }
 
-internal fn Walk.is_on_path(self, at: Size) -> Bool { @marks[at] == :on_path }
-
-internal fn Walk.add_link(edit self, from: Size, to: Size) {
-  if @marks[to] == :unseen {
-    @came_from[to] = from
-    @stack.push(to)
-  }
+// The pieces after this one on the path have had all their links followed.
+fn Walk.back_up_to(edit self, at: Size?) {
+  while @path.last() != at and @path.pop() is some(last) { @marks[last] = :finished }
 }
 
-// A piece is visited from its highest place on the stack, so its other places aren't needed.
+// Dropping duplicates goes through every waiting link, and keeps at most one for each piece. At 4
+// for each, it drops three quarters of those that it looks at, so its cost for each link is small.
+const most_links_per_piece = 4
+
+// The latest link to a piece is followed first, so the earlier ones aren't needed.
 fn Walk.drop_duplicates(edit self) {
-  var is_kept = List.filled(@marks.size, false)
-  @stack.reverse()
-  @stack.retain(at => not replace(edit is_kept[at], true))
-  @stack.reverse()
+  var is_kept = List.filled(@marks.size, false), kept = List<Link>()
+  for link in reverse @waiting {
+    if not replace(edit is_kept[link.to], true) { kept.push(link) }
+  }
+
+  kept.reverse()
+  @waiting.clear()
+  @waiting.extend(kept)
 }
