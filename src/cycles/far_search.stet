@@ -1,10 +1,10 @@
 // Looks for the cycles that aren't near. Unlike a Horizon, it can be sent to any distance, but what
 // it gets to depends on the order of the moves.
 
-import ../spec/routes { is_route_from, leads_to }
+import ../spec/routes { leads_to }
 import ../values { Value }
 import ./reached { Reached }
-import ./refusals { Refusals }
+import ./refusals { Refusals, shows_a_cycle }
 import ./walk { Link, Walk }
 
 // For each piece that was reached, the indexes of some that its moves leave.
@@ -19,7 +19,7 @@ internal fn find_route<Piece: Key + Copy + Owned>(
   position: [Piece],
   max_links: Size,
 ) -> List<Piece>? {
-  claim if result is some(route) { is_route_from(moves_of, position, route) }
+  claim if result is some(route) { shows_a_cycle(moves_of, refused, position, route) }
 
   var reached = Reached<Piece>.new()
   for start in position.first_items(max_links) {

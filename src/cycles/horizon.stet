@@ -1,10 +1,9 @@
 // Keeps the solver's search from going past a cycle that's near a position. That search goes depth
 // first, and a few steps down an endless line of play can overflow or fill memory.
 
-import ../spec/routes { is_route_from, leads_to }
 import ../values { Value }
 import ./reached { Reached }
-import ./refusals { Refusals }
+import ./refusals { Refusals, shows_a_cycle }
 import ./walk { Link, Walk }
 
 // A distance in moves is near if no more than this many pieces are within it. A game that ends has
@@ -49,7 +48,7 @@ internal fn Horizon.widen_to(
 ) -> Outlook<Piece> {
   proved require @is_around(moves_of, position)
   claim @is_around(moves_of, position)
-  claim if result is :cycle(route) { is_route_from(moves_of, position, route) }
+  claim if result is :cycle(route) { shows_a_cycle(moves_of, refused, position, route) }
 
   if @reached.pieces.is_empty() {
     for piece in position {
@@ -76,7 +75,7 @@ fn Horizon.widen(
 ) -> List<Piece>? {
   proved require @is_around(moves_of, position)
   claim @is_around(moves_of, position)
-  claim if result is some(route) { is_route_from(moves_of, position, route) }
+  claim if result is some(route) { shows_a_cycle(moves_of, refused, position, route) }
 
   // Any cycle has to pass through the outermost pieces, so the walk starts from those.
   inside = @reached.pieces.size

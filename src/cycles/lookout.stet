@@ -3,11 +3,10 @@
 // It looks in three ways, each of which takes over once the one before can see no farther: with a
 // horizon around the position, with one around the piece being solved, and by the far search.
 
-import ../spec/routes { is_route_from }
 import ../values { Value }
 import ./far_search
 import ./horizon { Horizon }
-import ./refusals { Refusals }
+import ./refusals { Refusals, shows_a_cycle }
 
 // One serves a whole question, while the position's pieces are solved in turn.
 pub type Lookout<Piece: Key + Copy + Owned> {
@@ -39,7 +38,7 @@ pub fn Lookout.look_before(
 ) -> List<Piece>? {
   proved require at < position.size and @is_around(moves_of, position, at)
   claim @is_around(moves_of, position, at)
-  claim if result is some(route) { is_route_from(moves_of, position, route) }
+  claim if result is some(route) { shows_a_cycle(moves_of, refused, position, route) }
 
   @pieces_met += 1
   var outlook = @around_position.widen_to(moves_of, known, refused, position, next)
