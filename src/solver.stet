@@ -1,15 +1,15 @@
-// Works out the values of a game's pieces, remembers them, and plays by them.
+// Remembers the values of a game's pieces, and plays by them. search.stet works them out.
 
 import ./cycles/lookout { Lookout }
 import ./cycles/refusals { Refusals }
-import ./lemmas/piece_totals { stays_solved, total_is_kept }
+import ./lemmas/piece_totals { total_is_kept }
 import ./lemmas/repetition
 import ./lemmas/sprague_grundy
+import ./search
 import ./spec/known_values { has_all, is_solved, is_zero, only_grew, replaced, total }
 import ./spec/perfect_play { can_win }
 import ./spec/routes { leads_to_cycle, never_repeats }
-import ./values { Value, smallest_missing }
-import ./visit { Visit, finishing_solves, stays_right }
+import ./values { Value }
 
 // Solves one game. Keep it between questions, since it remembers the values and cycles that it
 // finds.
@@ -74,7 +74,7 @@ pub fn Solver.value(edit self, piece: Piece) -> Value fails Repeats<Piece> {
 
   if not @known.has(piece) {
     var lookout = Lookout<Piece>.new()
-    @explore([piece], 0, edit lookout)
+    @solve_or_refuse([piece], 0, edit lookout)
   }
 
   proof repetition.solved_never_repeats(@moves_of, @known, piece)
@@ -98,7 +98,7 @@ pub fn Solver.combined_value(edit self, pieces: [Piece]) -> Value fails Repeats<
     invariant lookout.is_around(@moves_of, pieces, at)
 
     spec before = @known
-    if not @known.has(piece) { @explore(pieces, at, edit lookout) }
+    if not @known.has(piece) { @solve_or_refuse(pieces, at, edit lookout) }
     lookout.finish_piece()
     combined ^= @known[piece]
     proof repetition.solved_never_repeats(@moves_of, @known, piece)
@@ -252,10 +252,9 @@ fn combine<Piece: Key + Copy>(known: Map<Piece, Value>, pieces: [Piece]) -> Valu
   combined
 }
 
-// Finds the value of the new piece at an index, and of all that it leads to. The search keeps its
-// own stack, as a game can last for millions of moves. It may refuse a cycle from any piece of the
+// Finds the value of the new piece at an index. It may refuse a cycle from any piece of the
 // position.
-fn Solver.explore(edit self, position: [Piece], at: Size, edit lookout: Lookout<Piece>)
+fn Solver.solve_or_refuse(edit self, position: [Piece], at: Size, edit lookout: Lookout<Piece>)
     fails Repeats<Piece> {
   proved require at < position.size and not @known.has(position[at])
   proved require lookout.is_around(@moves_of, position, at)
@@ -266,73 +265,8 @@ fn Solver.explore(edit self, position: [Piece], at: Size, edit lookout: Lookout<
 
   claim if succeeds { @known.has(position[at]) }
 
-  start = position[at]
-  if @refused.get(start) is some(cycle) { fail Repeats { cycle: cycle.value } }
-
-  // The pieces that are waiting for a value, in order. Each is left by a move of the one before.
-  var path = Map<Piece, Visit<Piece>?>()
-  path[start] = Visit { moves: @moves_of(start) }
-  while not path.is_empty() {
-    invariant lookout.is_around(@moves_of, position, at)
-    invariant only_grew(old @known, @known)
-    invariant every piece, _ in @known { is_solved(@known, piece, @moves_of(piece)) }
-    invariant if path.is_empty() { @known.has(start) } else { path.key_at(0) == start }
-    invariant every i in 1..path.size {
-      routes.leads_to(@moves_of(path.key_at(i - 1)), path.key_at(i))
-    }
-
-    invariant every piece, _ in path { not @known.has(piece) }
-    invariant every piece, slot in path {
-      if slot is some(open) { open.moves == @moves_of(piece) and open.is_right(@known) }
-    }
-
-    last = path.size - 1
-    edit visit = path.value_at(last) else {
-      path.value_at(last) = Visit { moves: @moves_of(path.key_at(last)), may_forget: false }
-      continue
-    }
-
-    if visit.advance(@known) is some(next) {
-      if path.has(next) or @refused.has(next) {
-        fail Repeats { cycle: refusals.remember(@moves_of, edit @refused, path.keys() + [next]) }
-      }
-
-      // This line of play may never end, so look for a closer cycle before following it.
-      if lookout.look_before(@moves_of, @known, @refused, position, at, next) is some(route) {
-        fail Repeats { cycle: refusals.remember(@moves_of, edit @refused, route) }
-      }
-
-      if last >= recent_visits { forget(edit path.value_at(last - recent_visits)) }
-      path[next] = Visit { moves: @moves_of(next) }
-    } else {
-      value = smallest_missing(visit.totals)
-      spec finished = visit
-      spec before = @known
-      piece = path.key_at(last)
-      @known[piece] = value
-      prove only_grew(before, @known)
-      proof finishing_solves(before, @known, piece, finished, value)
-      prove every other, _ in before { is_solved(@known, other, @moves_of(other)) } by {
-        stays_solved(before, @known, other, @moves_of(other))
-      }
-
-      prove every _, slot in path {
-        if slot is some(open) { open.is_right(@known) }
-      } by {
-        if slot is some(open) { stays_right(before, @known, open) }
-      }
-
-      path.swap_remove(piece)
-    }
+  if @refused.get(position[at]) is some(cycle) { fail Repeats { cycle: cycle.value } }
+  if search.explore(@moves_of, edit @known, @refused, position, at, edit lookout) is some(route) {
+    fail Repeats { cycle: refusals.remember(@moves_of, edit @refused, route) }
   }
-}
-
-// Holding the moves of every piece on a long path takes gigabytes, so a visit is forgotten when the
-// search is this far past it, and starts over later.
-const recent_visits = 32
-
-// That only happens once for each, or a piece with many moves could have them all listed again for
-// each of them.
-fn forget<Piece: Key + Copy + Owned>(edit visit: Visit<Piece>?) {
-  if visit is some(Visit { may_forget: true, .. }) { visit = none }
 }

@@ -1,9 +1,9 @@
 // One piece's part in the solver's search, which can pause while another piece is solved.
 
 import ./lemmas/piece_totals { total_is_kept }
-import ./spec/known_values { has_all, is_solved, only_grew, total }
+import ./spec/known_values { has_all, is_value_of, only_grew, total }
 import ./spec/routes
-import ./values { Value }
+import ./values { Value, smallest_missing }
 
 // How far the search has got through one piece's moves.
 internal data Visit<Piece: Key + Copy + Owned> {
@@ -13,23 +13,22 @@ internal data Visit<Piece: Key + Copy + Owned> {
   // How many pieces of the next move have been combined, and what they come to.
   pieces_done: Size = 0,
   subtotal: Value = 0,
-  may_forget: Bool = true,
 }
 
-// Combines values until it meets a piece that has none yet, and returns that piece. Returns none
-// when every move is finished.
-internal fn Visit.advance(edit self, known: Map<Piece, Value>) -> Piece? {
+internal type Outcome<Piece: Owned> = waits_for(Piece) | has_value(Value)
+
+// Combines values until it meets a piece that has none yet, or every move is finished.
+internal fn Visit.advance(edit self, known: Map<Piece, Value>) -> Outcome<Piece> {
   proved require @is_right(known)
   claim @is_right(known) and @moves == old @moves
-  claim if result is some(next) {
-    not known.has(next) and routes.leads_to(@moves, next)
-  } else {
-    @totals.size == @moves.size
+  claim match result {
+    :waits_for(next) => not known.has(next) and routes.leads_to(@moves, next)
+    :has_value(value) => is_value_of(known, @moves, value)
   }
 
   while @moves.get(@totals.size) is some(leaves) {
     if leaves.get(@pieces_done) is some(piece) {
-      value = known.get(piece) else return piece
+      value = known.get(piece) else return :waits_for(piece)
       @subtotal ^= value
       @pieces_done += 1
     } else {
@@ -38,7 +37,7 @@ internal fn Visit.advance(edit self, known: Map<Piece, Value>) -> Piece? {
     }
   }
 
-  none
+  :has_value(smallest_missing(@totals))
 }
 
 // Whether what it has combined so far agrees with the known values.
@@ -70,25 +69,4 @@ internal proof fn stays_right<Piece: Key + Copy + Owned>(
   } by {
     total_is_kept(before, after, visit.moves[i])
   }
-}
-
-internal proof fn finishing_solves<Piece: Key + Copy + Owned>(
-  before: Map<Piece, Value>,
-  after: Map<Piece, Value>,
-  piece: Piece,
-  visit: Visit<Piece>,
-  value: Value,
-) {
-  require only_grew(before, after),
-    after.get(piece) == value,
-    known_values.rank(after, piece) == before.size
-  require visit.is_right(before), visit.totals.size == visit.moves.size
-  require not visit.totals.has(value),
-    every smaller: Value {
-      if smaller < value { visit.totals.has(smaller) }
-    }
-
-  claim is_solved(after, piece, visit.moves)
-
-  stays_right(before, after, visit)
 }

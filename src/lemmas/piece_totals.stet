@@ -1,7 +1,7 @@
 // How the combined value of a solver's pieces changes with a move, and that it doesn't change as
 // more pieces are solved.
 
-import ../spec/known_values { has_all, is_solved, only_grew, replaced, total }
+import ../spec/known_values { has_all, is_solved, is_value_of, only_grew, rank, replaced, total }
 import ../values { Value }
 
 pub proof fn total_is_kept<Piece: Key + Copy>(
@@ -20,6 +20,24 @@ pub proof fn stays_solved<Piece: Key + Copy>(
   moves: [List<Piece>],
 ) {
   require only_grew(before, after), is_solved(before, piece, moves)
+  claim is_solved(after, piece, moves)
+
+  prove every leaves in moves {
+    has_all(after, leaves) and total(after, leaves) == total(before, leaves)
+  } by {
+    total_is_kept(before, after, leaves)
+  }
+}
+
+pub proof fn becomes_solved<Piece: Key + Copy>(
+  before: Map<Piece, Value>,
+  after: Map<Piece, Value>,
+  piece: Piece,
+  moves: [List<Piece>],
+  value: Value,
+) {
+  require only_grew(before, after), is_value_of(before, moves, value)
+  require after.get(piece) == value, rank(after, piece) == before.size
   claim is_solved(after, piece, moves)
 
   prove every leaves in moves {

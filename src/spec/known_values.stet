@@ -45,6 +45,18 @@ pub spec fn is_solved<Piece: Key + Copy>(
     }
 }
 
+// The moves leave only known pieces, and the value is the smallest that none of them leaves.
+pub spec fn is_value_of<Piece: Key + Copy>(
+  known: Map<Piece, Value>,
+  moves: [List<Piece>],
+  value: Value,
+) -> Bool {
+  (every leaves in moves { has_all(known, leaves) and total(known, leaves) != value })
+    and every smaller: Value {
+      if smaller < value { can_leave(known, moves, smaller) }
+    }
+}
+
 pub spec fn can_leave<Piece: Key + Copy>(
   known: Map<Piece, Value>,
   moves: [List<Piece>],

@@ -1,0 +1,115 @@
+// The pieces that the solver's search is waiting on. It stands in for the call stack, since a game
+// can last for millions of moves.
+//
+// Holding the moves of every piece on a long line takes gigabytes. So a piece's visit is forgotten
+// when the search is far past it, and starts over when the search gets back.
+
+import ./lemmas/piece_totals
+import ./spec/known_values { is_solved, is_value_of, only_grew }
+import ./spec/routes { leads_to }
+import ./values { Value }
+import ./visit { Outcome, Visit, stays_right }
+
+// How many moves past a piece the search has to be before it forgets that visit.
+const recent_visits = 32
+
+type Progress<Piece: Key + Copy + Owned> =
+  | first_visit(Visit<Piece>)
+  | forgotten
+  // It's never forgotten, or a piece with many moves could have them all listed again for each.
+  | second_visit(Visit<Piece>)
+
+// Each piece is left by a move of the one before.
+internal type LineOfPlay<Piece: Key + Copy + Owned> {
+  internal readonly pieces: Map<Piece, Progress<Piece>> = Map(),
+}
+
+internal fn LineOfPlay.new() -> LineOfPlay<Piece> { LineOfPlay {} }
+
+internal fn LineOfPlay.last(self) -> read Piece { @pieces.key_at(@pieces.size - 1) }
+
+internal fn LineOfPlay.push(
+  edit self,
+  moves_of: pure fn(Piece) -> List<List<Piece>>,
+  piece: Piece,
+) {
+  if @pieces.size > recent_visits {
+    edit far_behind = @pieces.value_at(@pieces.size - 1 - recent_visits)
+    if far_behind is :first_visit(_) { far_behind = :forgotten }
+  }
+
+  @pieces[piece] = :first_visit(Visit { moves: moves_of(piece) })
+}
+
+// Goes on with the last piece's visit, as far as the known values allow.
+internal fn LineOfPlay.advance(
+  edit self,
+  moves_of: pure fn(Piece) -> List<List<Piece>>,
+  known: Map<Piece, Value>,
+) -> Outcome<Piece> {
+  proved require not @pieces.is_empty() and @is_right(moves_of, known)
+  claim @is_right(moves_of, known) and @pieces.keys() == (old @pieces).keys()
+  claim match result {
+    :waits_for(next) => not known.has(next) and leads_to(moves_of(@last()), next)
+    :has_value(value) => is_value_of(known, moves_of(@last()), value)
+  }
+
+  last = @pieces.size - 1
+  if @pieces.value_at(last) is :forgotten {
+    @pieces.value_at(last) = :second_visit(Visit { moves: moves_of(@last()) })
+  }
+
+  match edit @pieces.value_at(last) {
+    :first_visit(visit) | :second_visit(visit) => visit.advance(known)
+    :forgotten => never
+  }
+}
+
+// Records the last piece's value, and takes that piece off the line.
+internal fn LineOfPlay.finish_last(
+  edit self,
+  moves_of: pure fn(Piece) -> List<List<Piece>>,
+  edit known: Map<Piece, Value>,
+  value: Value,
+) {
+  proved require not @pieces.is_empty() and @is_right(moves_of, known)
+  proved require is_value_of(known, moves_of(@last()), value)
+  proved require every piece, _ in known { is_solved(known, piece, moves_of(piece)) }
+  claim every piece, _ in known { is_solved(known, piece, moves_of(piece)) }
+  claim only_grew(old known, known) and known.has((old self).last())
+  claim @is_right(moves_of, known) and @pieces.keys() + [(old self).last()] == (old @pieces).keys()
+
+  spec before = known
+  last = copy @last()
+  known[last] = value
+  @pieces.swap_remove(last)
+
+  prove only_grew(before, known)
+  proof piece_totals.becomes_solved(before, known, last, moves_of(last), value)
+  prove every piece, _ in before { is_solved(known, piece, moves_of(piece)) } by {
+    piece_totals.stays_solved(before, known, piece, moves_of(piece))
+  }
+
+  prove every piece, progress in @pieces { progress.is_right(moves_of(piece), known) } by {
+    if progress is :first_visit(visit) | :second_visit(visit) { stays_right(before, known, visit) }
+  }
+}
+
+// It's a route, none of its pieces has a value, and each visit agrees with the known values.
+internal spec fn LineOfPlay.is_right(
+  self,
+  moves_of: fn(Piece) -> List<List<Piece>>,
+  known: Map<Piece, Value>,
+) -> Bool {
+  (every i in 1..@pieces.size { leads_to(moves_of(@pieces.key_at(i - 1)), @pieces.key_at(i)) })
+    and every piece, progress in @pieces {
+      not known.has(piece) and progress.is_right(moves_of(piece), known)
+    }
+}
+
+spec fn Progress.is_right(self, moves: [List<Piece>], known: Map<Piece, Value>) -> Bool {
+  match self {
+    :first_visit(visit) | :second_visit(visit) => visit.moves == moves and visit.is_right(known)
+    :forgotten => true
+  }
+}
