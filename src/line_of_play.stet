@@ -28,7 +28,7 @@ internal fn LineOfPlay.new() -> LineOfPlay<Piece> { LineOfPlay {} }
 
 internal fn LineOfPlay.last(self) -> read Piece { @pieces.key_at(@pieces.size - 1) }
 
-internal fn LineOfPlay.push(
+internal inline fn LineOfPlay.push(
   edit self,
   moves_of: pure fn(Piece) -> List<List<Piece>>,
   piece: Piece,

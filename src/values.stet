@@ -4,7 +4,7 @@
 pub type Value = u32
 
 // The smallest value that isn't in the list, which is known as its mex.
-pub fn smallest_missing(values: [Value]) -> Value {
+pub inline fn smallest_missing(values: [Value]) -> Value {
   claim not values.has(result)
   claim every smaller: Value {
     if smaller < result { values.has(smaller) }

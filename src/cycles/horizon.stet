@@ -38,7 +38,7 @@ internal type Outlook<Piece: Owned> =
 internal fn Horizon.new() -> Horizon<Piece> { Horizon { reached: Reached.new() } }
 
 // Widens until it has `next`, whose moves the search is about to list.
-internal fn Horizon.widen_to(
+internal inline fn Horizon.widen_to(
   edit self,
   moves_of: pure fn(Piece) -> List<List<Piece>>,
   known: Map<Piece, Value>,
@@ -115,7 +115,7 @@ type Find = ends_the_route | inside | outside
 
 // Takes a piece that's left by the one that the walk is at, and links it if the walk should visit
 // it.
-fn hunt<Piece: Key + Copy + Owned>(
+inline fn hunt<Piece: Key + Copy + Owned>(
   refused: Refusals<Piece>,
   reached: Reached<Piece>,
   edit walk: Walk,
@@ -134,7 +134,7 @@ fn hunt<Piece: Key + Copy + Owned>(
 }
 
 // Adds a new piece, unless it has a value. The horizon is spent as soon as one doesn't fit.
-fn Horizon.take_in(edit self, known: Map<Piece, Value>, piece: Piece, from: Size?) {
+inline fn Horizon.take_in(edit self, known: Map<Piece, Value>, piece: Piece, from: Size?) {
   if @is_spent or known.has(piece) { return }
   if @reached.pieces.size < most_pieces(@distance) {
     @reached.add(piece, from)

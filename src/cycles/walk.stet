@@ -25,7 +25,10 @@ internal type Walk {
 internal data Step { at: Size, has_come_back: Bool }
 
 internal fn Walk.new(piece_count: Size) -> Walk {
-  Walk { marks: List.filled(piece_count, Mark.unseen) }
+  var walk = Walk { marks: List.filled(piece_count, Mark.unseen) }
+  walk.path.reserve(piece_count)
+  walk.waiting.reserve(piece_count)
+  walk
 }
 
 internal fn Walk.piece_count(self) -> Size { @marks.size }
