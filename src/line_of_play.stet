@@ -6,7 +6,7 @@
 
 import ./lemmas/piece_totals
 import ./spec/known_values { is_solved, is_value_of, only_grew }
-import ./spec/routes { leads_to }
+import ./spec/routes { is_route, leads_to }
 import ./values { Value }
 import ./visit { Outcome, Visit, stays_right }
 
@@ -28,11 +28,18 @@ internal fn LineOfPlay.new() -> LineOfPlay<Piece> { LineOfPlay {} }
 
 internal fn LineOfPlay.last(self) -> read Piece { @pieces.key_at(@pieces.size - 1) }
 
+// Starts a visit to a new piece, and forgets the one that's now far behind. Only the claims use
+// `known`.
 internal inline fn LineOfPlay.push(
   edit self,
   moves_of: pure fn(Piece) -> List<List<Piece>>,
+  known: Map<Piece, Value>,
   piece: Piece,
 ) {
+  proved require @is_right(moves_of, known) and not known.has(piece) and not @pieces.has(piece)
+  proved require @pieces.is_empty() or leads_to(moves_of(@last()), piece)
+  claim @is_right(moves_of, known) and identical(@pieces.keys(), (old @pieces).keys() + [piece])
+
   if @pieces.size > recent_visits {
     edit far_behind = @pieces.value_at(@pieces.size - 1 - recent_visits)
     if far_behind is :first_visit(_) { far_behind = :forgotten }
@@ -48,7 +55,7 @@ internal fn LineOfPlay.advance(
   known: Map<Piece, Value>,
 ) -> Outcome<Piece> {
   proved require not @pieces.is_empty() and @is_right(moves_of, known)
-  claim @is_right(moves_of, known) and @pieces.keys() == (old @pieces).keys()
+  claim @is_right(moves_of, known) and identical(@pieces.keys(), (old @pieces).keys())
   claim match result {
     :waits_for(next) => not known.has(next) and leads_to(moves_of(@last()), next)
     :has_value(value) => is_value_of(known, moves_of(@last()), value)
@@ -95,16 +102,34 @@ internal fn LineOfPlay.finish_last(
   }
 }
 
+// The line's pieces, and then one that the last of them leads to.
+internal fn LineOfPlay.route_to(
+  self,
+  moves_of: pure fn(Piece) -> List<List<Piece>>,
+  next: Piece,
+) -> List<Piece> {
+  proved require not @pieces.is_empty() and @is_a_route(moves_of)
+  proved require leads_to(moves_of(@last()), next)
+  claim is_route(moves_of, result) and result.size > 1
+  claim identical(result[0], @pieces.key_at(0)) and identical(result[result.size - 1], next)
+  claim if @pieces.has(next) { result[..result.size - 1].has(next) }
+
+  @pieces.keys() + [next]
+}
+
 // It's a route, none of its pieces has a value, and each visit agrees with the known values.
 internal spec fn LineOfPlay.is_right(
   self,
   moves_of: fn(Piece) -> List<List<Piece>>,
   known: Map<Piece, Value>,
 ) -> Bool {
-  (every i in 1..@pieces.size { leads_to(moves_of(@pieces.key_at(i - 1)), @pieces.key_at(i)) })
-    and every piece, progress in @pieces {
-      not known.has(piece) and progress.is_right(moves_of(piece), known)
-    }
+  @is_a_route(moves_of) and every piece, progress in @pieces {
+    not known.has(piece) and progress.is_right(moves_of(piece), known)
+  }
+}
+
+spec fn LineOfPlay.is_a_route(self, moves_of: fn(Piece) -> List<List<Piece>>) -> Bool {
+  every i in 1..@pieces.size { leads_to(moves_of(@pieces.key_at(i - 1)), @pieces.key_at(i)) }
 }
 
 spec fn Progress.is_right(self, moves: [List<Piece>], known: Map<Piece, Value>) -> Bool {

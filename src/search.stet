@@ -29,7 +29,7 @@ internal fn explore<Piece: Key + Copy + Owned>(
 
   start = position[at]
   var line = LineOfPlay<Piece>.new()
-  line.push(moves_of, start)
+  line.push(moves_of, known, start)
   while not line.pieces.is_empty() {
     invariant lookout.is_around(moves_of, position, at) and only_grew(old known, known)
     invariant every piece, _ in known { is_solved(known, piece, moves_of(piece)) }
@@ -39,12 +39,12 @@ internal fn explore<Piece: Key + Copy + Owned>(
     match line.advance(moves_of, known) {
       :has_value(value) => line.finish_last(moves_of, edit known, value)
       :waits_for(next) => {
-        if line.pieces.has(next) or refused.has(next) { return line.pieces.keys() + [next] }
+        if line.pieces.has(next) or refused.has(next) { return line.route_to(moves_of, next) }
 
         // This line of play may never end, so look for a closer cycle before following it.
         route = lookout.look_before(moves_of, known, refused, position, at, next)
         if route is not none { return route }
-        line.push(moves_of, next)
+        line.push(moves_of, known, next)
       }
     }
   }

@@ -1,6 +1,7 @@
 // Keeps the solver's search from going past a cycle that's near a position. That search goes depth
 // first, and a few steps down an endless line of play can overflow or fill memory.
 
+import ../spec/routes { leads_to }
 import ../values { Value }
 import ./reached { Reached }
 import ./refusals { Refusals, shows_a_cycle }
@@ -97,7 +98,7 @@ fn Horizon.widen(
         invariant walk.path.last() == step.at and @reached.pieces.position(piece) == step.at
 
         match hunt(refused, @reached, edit walk, left, from: step.at) {
-          :ends_the_route => return @reached.route_along(moves_of, position, walk) + [copy left]
+          :ends_the_route => return @route_to(moves_of, refused, position, walk, left)
           :outside => @take_in(known, left, from: step.at)
           :inside => {}
         }
@@ -113,8 +114,7 @@ fn Horizon.widen(
 // Where a piece lies. It ends the route if it's on the walk's path, or was refused.
 type Find = ends_the_route | inside | outside
 
-// Takes a piece that's left by the one that the walk is at, and links it if the walk should visit
-// it.
+// Looks at one piece that's left by a move of `from`, and gives the walk a link to it if need be.
 inline fn hunt<Piece: Key + Copy + Owned>(
   refused: Refusals<Piece>,
   reached: Reached<Piece>,
@@ -141,6 +141,25 @@ inline fn Horizon.take_in(edit self, known: Map<Piece, Value>, piece: Piece, fro
   } else {
     @is_spent = true
   }
+}
+
+// The route from the position along the walk's path, and on to the piece that ends it.
+fn Horizon.route_to(
+  self,
+  moves_of: pure fn(Piece) -> List<List<Piece>>,
+  refused: Refusals<Piece>,
+  position: [Piece],
+  walk: Walk,
+  last: Piece,
+) -> List<Piece> {
+  proved require @is_around(moves_of, position) and @reached.is_walked_by(moves_of, walk)
+  proved require walk.path.last() is some(at)
+    and leads_to(moves_of(@reached.pieces.key_at(at)), last)
+  proved require refused.has(last)
+    or (@reached.pieces.position(last) is some(at) and walk.path.has(at))
+  claim shows_a_cycle(moves_of, refused, position, result)
+
+  @reached.route_along(moves_of, position, walk) + [last]
 }
 
 internal spec fn Horizon.is_around(

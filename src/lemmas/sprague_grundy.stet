@@ -31,7 +31,8 @@ pub proof fn zero_decides<Piece: Key + Copy>(
   }
 }
 
-// Every move from zero leaves some other value, and from any other some move leaves zero.
+// By induction on the turns. A user's project proves this again with their own `moves_of`, which
+// makes every search longer, so each part is a small lemma of its own.
 proof fn zero_decides_within<Piece: Key + Copy>(
   moves_of: fn(Piece) -> List<List<Piece>>,
   known: Map<Piece, Value>,
@@ -44,37 +45,104 @@ proof fn zero_decides_within<Piece: Key + Copy>(
   decreases max(turns, 0)
   claim is_decided(moves_of, known, lengths, pieces, turns)
 
-  spec combined = total(known, pieces)
   prove every at, piece in pieces {
     every leaves in moves_of(piece) {
-      0 <= length(known, lengths, replaced(pieces, at, leaves)) < length(known, lengths, pieces)
-        and (total(known, replaced(pieces, at, leaves)) == 0)
-          == (total(known, leaves) == combined ^ known[piece])
-        and (turns <= 0
-          or is_decided(moves_of, known, lengths, replaced(pieces, at, leaves), turns - 1))
+      length(known, lengths, replaced(pieces, at, leaves)) < length(known, lengths, pieces)
+    }
+  } by {
+    a_move_shortens(known, lengths, pieces, at, leaves)
+  }
+
+  prove every at, piece in pieces {
+    every leaves in moves_of(piece) {
+      if turns > 0 {
+        is_decided(moves_of, known, lengths, replaced(pieces, at, leaves), turns - 1)
+      }
     }
   } by {
     piece_totals.total_after_move(known, pieces, at, leaves)
-    a_move_shortens(known, lengths, pieces, at, leaves)
-    if turns > 0 {
-      zero_decides_within(moves_of, known, lengths, replaced(pieces, at, leaves), turns - 1)
+    zero_decides_within(moves_of, known, lengths, replaced(pieces, at, leaves), turns - 1)
+  }
+
+  only_others_leave_zero(moves_of, known, pieces)
+  one_more_turn(moves_of, known, lengths, pieces, turns)
+}
+
+// A position is decided if those that its moves lead to are.
+proof fn one_more_turn<Piece: Key + Copy>(
+  moves_of: fn(Piece) -> List<List<Piece>>,
+  known: Map<Piece, Value>,
+  lengths: [Int],
+  pieces: [Piece],
+  turns: Int,
+) {
+  require can_leave_zero(moves_of, known, pieces) == (total(known, pieces) != 0)
+  require every at, piece in pieces {
+    every leaves in moves_of(piece) {
+      length(known, lengths, replaced(pieces, at, leaves)) < length(known, lengths, pieces)
+        and (turns <= 0
+          or is_decided(moves_of, known, lengths, replaced(pieces, at, leaves), turns - 1))
     }
   }
 
+  claim is_decided(moves_of, known, lengths, pieces, turns)
+}
+
+spec fn can_leave_zero<Piece: Key + Copy>(
+  moves_of: fn(Piece) -> List<List<Piece>>,
+  known: Map<Piece, Value>,
+  pieces: [Piece],
+) -> Bool {
+  any at, piece in pieces {
+    any leaves in moves_of(piece) { total(known, replaced(pieces, at, leaves)) == 0 }
+  }
+}
+
+// Every move from zero leaves some other value, and from any other some move leaves zero.
+proof fn only_others_leave_zero<Piece: Key + Copy>(
+  moves_of: fn(Piece) -> List<List<Piece>>,
+  known: Map<Piece, Value>,
+  pieces: [Piece],
+) {
+  require every piece in pieces { is_solved(known, piece, moves_of(piece)) }
+  claim can_leave_zero(moves_of, known, pieces) == (total(known, pieces) != 0)
+
+  spec combined = total(known, pieces)
   if combined == 0 {
-    // Without this step the search is so long that it can fail in a project that imports this one.
     prove every at, piece in pieces {
-      every leaves in moves_of(piece) {
-        turns <= 0 or not can_win_within(moves_of, replaced(pieces, at, leaves), :second, turns - 1)
-      }
+      every leaves in moves_of(piece) { total(known, replaced(pieces, at, leaves)) != 0 }
     } by {
-      prove total(known, leaves) != known[piece]  // No move keeps a piece's value.
+      leaves_zero_by_cancelling(known, pieces, at, moves_of(piece))
     }
   } else {
-    spec lowered = pieces[piece_totals.piece_to_lower(known, pieces, combined)]
+    spec at = piece_totals.piece_to_lower(known, pieces, combined)
     piece_totals.some_piece_can_be_lowered(known, pieces, combined)
-    can_leave_smaller(known, lowered, moves_of(lowered), combined ^ known[lowered])
+    leaves_zero_by_cancelling(known, pieces, at, moves_of(pieces[at]))
   }
+}
+
+// A move in one piece leaves zero if it cancels the others. No move keeps the piece's value, and
+// some move leaves each smaller one.
+proof fn leaves_zero_by_cancelling<Piece: Key + Copy>(
+  known: Map<Piece, Value>,
+  pieces: [Piece],
+  at: Int,
+  moves: [List<Piece>],
+) {
+  require 0 <= at < pieces.size, has_all(known, pieces), is_solved(known, pieces[at], moves)
+
+  spec others = total(known, pieces) ^ known[pieces[at]]
+  spec leaves_zero = any leaves in moves { total(known, replaced(pieces, at, leaves)) == 0 }
+  claim if total(known, pieces) == 0 { not leaves_zero }
+  claim if others < known[pieces[at]] { leaves_zero }
+
+  prove every leaves in moves {
+    (total(known, replaced(pieces, at, leaves)) == 0) == (total(known, leaves) == others)
+  } by {
+    piece_totals.total_after_move(known, pieces, at, leaves)
+  }
+
+  if others < known[pieces[at]] { can_leave_smaller(known, pieces[at], moves, others) }
 }
 
 proof fn can_leave_smaller<Piece: Key + Copy>(

@@ -68,5 +68,7 @@ pub spec fn is_route_from<Piece: Key + Copy>(
 }
 
 pub spec fn leads_to<Piece: Key + Copy>(moves: [List<Piece>], next: Piece) -> Bool {
+  opaque
+
   any leaves in moves { leaves.has(next) }
 }
