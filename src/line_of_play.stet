@@ -91,12 +91,14 @@ internal fn LineOfPlay.finish_last(
   known[last] = value
   @pieces.swap_remove(last)
 
+  // The piece is new, so no other value changes.
   prove only_grew(before, known)
   proof piece_totals.becomes_solved(before, known, last, moves_of(last), value)
   prove every piece, _ in before { is_solved(known, piece, moves_of(piece)) } by {
     piece_totals.stays_solved(before, known, piece, moves_of(piece))
   }
 
+  // Nor does anything that the other visits have combined so far.
   prove every piece, progress in @pieces { progress.is_right(moves_of(piece), known) } by {
     if progress is :first_visit(visit) | :second_visit(visit) { stays_right(before, known, visit) }
   }

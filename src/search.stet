@@ -31,6 +31,7 @@ internal fn explore<Piece: Key + Copy + Owned>(
   var line = LineOfPlay<Piece>.new()
   line.push(moves_of, known, start)
   while not line.pieces.is_empty() {
+    // The prover can guess some of these, but that lengthens the search in a user's project.
     invariant lookout.is_around(moves_of, position, at) and only_grew(old known, known)
     invariant every piece, _ in known { is_solved(known, piece, moves_of(piece)) }
     invariant line.is_right(moves_of, known)

@@ -22,11 +22,7 @@ internal fn find_route<Piece: Key + Copy + Owned>(
   claim if result is some(route) { shows_a_cycle(moves_of, refused, position, route) }
 
   var reached = Reached<Piece>.new()
-  for start in position.first_items(max_links) {
-    invariant reached.is_from(moves_of, position)
-
-    reached.add(start, from: none)
-  }
+  for start in position.first_items(max_links) { reached.add(start, from: none) }
 
   start_count = reached.pieces.size
   links = spread(moves_of, known, position, edit reached, max_links)

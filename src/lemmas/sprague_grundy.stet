@@ -60,7 +60,7 @@ proof fn zero_decides_within<Piece: Key + Copy>(
       }
     }
   } by {
-    piece_totals.total_after_move(known, pieces, at, leaves)
+    piece_totals.total_after_move(known, pieces, at, leaves)  // What it leaves is known.
     zero_decides_within(moves_of, known, lengths, replaced(pieces, at, leaves), turns - 1)
   }
 
