@@ -1,7 +1,18 @@
 # grundy
-A Stet package that solves take-turns games which fall apart into independent pieces. It suits any game where both players have the same moves and the last to move wins. You list what each move leaves of a piece. The package remembers one Sprague-Grundy number, or *value*, for each piece, and combines those to play any collection of pieces perfectly.
+This Stet package tells you who wins a two-player game, and with which moves. It's for games such as Nim, Kayles and Cram, where both players have the same moves, the last to move wins, and the board falls apart into independent pieces.
 
-Add it to a project with `stet add PATH/TO/THIS/FOLDER games/grundy`.
+You write one function, which lists the pieces that each move leaves behind. The package works out one number for each piece, called its Sprague-Grundy number or *value*. It combines those by exclusive or to play any collection of pieces perfectly, since the player to move wins exactly when the combined value isn't zero.
+
+## Solving a game
+Make a project, and add the package to it:
+
+```sh
+stet new my_game tool empty
+cd my_game
+stet add PATH/TO/THIS/FOLDER games/grundy
+```
+
+Put this in src/main.stet, and run it with `stet run`. The comments show what it prints.
 
 ```stet
 import games/grundy { HeapGame, Solver }
@@ -28,10 +39,12 @@ fn main() {
 }
 ```
 
-demo/main.stet plays Cram, whose pieces are regions of a board. Build it with `stet build demo/main.stet -o tmp/demo`, and run `tmp/demo`.
+So with heaps of 5 and 6, the player to move wins by splitting the 5 into 2 and 3, or the 6 into 1 and 5.
+
+For a larger example, demo/main.stet plays Cram, whose pieces are regions of a board. In this folder, build it with `stet build demo/main.stet -o tmp/demo`, and run `tmp/demo`.
 
 ## Any game
-A piece can be any value that could be a Map's key, and a position is a list of pieces.
+A piece can be any value that could be a Map's key, and a position is a list of pieces. The solver visits every piece that play can reach, so make equal pieces compare as equal.
 
 | Call | What it gives |
 |-|-|
@@ -42,27 +55,11 @@ A piece can be any value that could be a Map's key, and a position is a list of 
 | `solver.winning_moves(pieces)` | All the winning moves. Each has the piece's index `at`, its `choice` among that piece's moves, and the pieces that it `leaves`. |
 | `move.applied_to(pieces)` | The position after the move. |
 
-If play from the pieces that you ask about could bring a piece back, the call fails with `Repeats`, whose `cycle` shows how. That's prompt if the cycle is near (see below), even in a game with endlessly many pieces. The solver still answers for other positions. It also remembers the pieces that led to the cycle, and a later search stops at the first of them that it meets, so a table of refusals costs about as much as one.
-
-The solver visits every piece that play can reach, so make equal pieces compare as equal. It has no limit on its work. Rules that make new pieces forever and never bring one back, such as a heap that can shrink below zero, can't be told from a long game, and run until memory is gone.
-
-In a long game, the search drops the moves of pieces that are far behind it, and lists them again when it gets back. It does that once for each piece, so it saves no memory in a game where every piece along the way first leads down a long side line. There, 5,000 pieces with 1,000 moves each take 210 MB.
-
-### How near a cycle has to be
-A cycle near the position is refused promptly, in whatever order the moves are listed. Its *distance* is the fewest moves that it takes to reach its farthest piece from the position. It's *near* if that distance is short, and play can't reach too many different pieces within it:
-
-| Distance | Most pieces within it, counting the position's own |
-|-|-|
-| Up to 3 moves | 20,000 |
-| Up to 10 moves | 1,000 |
-
-The solver then refuses without asking for the moves of any piece that's farther away, so it doesn't matter how fast the game grows out there. It takes about as long as listing the near pieces' moves a few times. A word that comes back in four moves, with 27 to choose from each time, is near. So is a heap of 10,000 that may gain a counter or lose any number. If a cycle is near one piece, but the position's others bring the count too high, it's refused once the pieces before that one are solved.
-
-Beyond that, the solver follows each piece's first move as far as it goes, and looks around more widely as it does. It finds any cycle in the end, if it gets that far. But depending on the order of the moves, it may first take a very long time, run out of memory, or ask about a piece so large that your `moves_of` panics. For example, where a move doubles a heap or takes one counter, heaps up to 20 have a near cycle, and a heap of 21 may overflow. It helps to list the moves that shrink a piece first.
-
-A game that ends pays for this by having some near pieces' moves listed again. You won't notice that in Nim, Kayles or a game with far more pieces than those limits. Cram on 3 by 6 and Grundy's game from 6,000 are nearly all near, and spend about two fifths of their time on it.
+If play from the pieces that you ask about could bring a piece back, the call fails with `Repeats`, whose `cycle` shows how. The solver still answers for other positions.
 
 ## Heap games with limited takes
+In these games, a move takes one of a fixed list of counts from one heap, and may be allowed to split what's left in two. They're known as finite octal games. Their values often settle into a repeating pattern, which the package can find and prove.
+
 | Call | What it gives |
 |-|-|
 | `HeapGame.subtraction([1, 3, 4])` | The game where a move takes one of those counts from a heap. |
@@ -76,8 +73,6 @@ A game that ends pays for this by having some near pieces' moves listed again. Y
 | `pattern.terms_checked()` | How many terms the guarantee rests on. |
 
 Both ways to make a game fail with `InvalidRules` if the rules are malformed or allow a pass.
-
-By Guy and Smith's theorem, a pattern needs `max(start, 1) + period` terms, or twice that if heaps can split, plus the largest take. So if the largest take is `max_terms` or more, you get none at once. With splits, the time grows with the square of the terms: 0.127 needs 93,167 and takes a second, and 0.16 needs 509,622 and takes half a minute.
 
 ## Heaps of any size, from several games
 Once their patterns are proven, heap games can be played without a solver.
@@ -111,13 +106,13 @@ fn main() {
 | `position.winning_move_count()` | The exact number of winning moves. It fails with `TooManyMoves` if that doesn't fit in an Int. |
 | `position.winning_moves(skip, limit)` | Up to `limit` winning moves, after the first `skip`. Each has the heap's index `at`, the count `taken`, and the sizes that it `leaves`. |
 | `position.move_to_play()` | One legal move, in the same form, whether you're winning or losing. It's none if the game is over. |
-| `position.after(at, leaves)` | The position after any legal move, with the new heaps in the order given. Anything else fails with `IllegalMove`, which is `:no_such_heap` or `:not_allowed`. |
+| `position.after(at, leaves)` | The position after any legal move, with the new heaps in the order given. Anything else, even a negative index or size, fails with `IllegalMove`, which is `:no_such_heap` or `:not_allowed`. |
 
 Moves come in a solver's order: by heap, then by the count taken, then by how many heaps they leave, then from the least even split. A split comes once, with its smaller heap first. `skip` and `limit` can't be negative. They may be Ints or i128s, so pages reach every move even when the count fails.
 
-A count or a page tries at most `start + period` moves for each heap and each count that its game may take, however large the heaps are and however many moves you skip. Ten heaps of 10^18 in 0.127 take about a millisecond.
-
 ### A move to play on every turn
+This program plays both sides of a game to its end.
+
 ```stet
 import games/grundy { GameHeap, HeapGame, HeapPosition }
 
@@ -146,7 +141,7 @@ For a solver:
 - The winner is `:second` exactly when the combined value is zero, which is exactly when there's no winning move.
 - The winner really can force a win in a finite number of moves, and the other player can't. A move is reported exactly when whoever makes it can then force a win. That's the Sprague-Grundy theorem, which src/perfect_play.stet proves.
 - A position from which a piece can come back never gets a value, a winner or moves. It isn't proved to get a refusal.
-- The cycle in a refusal is a real one that play can reach from the position, whatever was asked before.
+- Whatever a search for cycles reports leads to a real cycle. So the cycle in a refusal is a real one that play can reach from the position, whatever was asked before.
 
 For a heap game:
 - It allows exactly the moves that your counts or your octal code describe. Those are refused exactly when they're malformed, have a negative count or allow a pass.
@@ -166,22 +161,75 @@ For a position of heaps, whatever their sizes and games:
 - If the heaps all have one pattern, its game's solver names the same winner, and gives the same moves in the same order.
 
 Where the proofs stop:
-- No call is proved to end, to be quick or to fit in memory. A page of billions of moves runs out of memory.
+- No call is proved to end, to be quick or to fit in memory.
 - Only those four calls on a position of heaps are proved never to panic.
 - Finding a pattern is only tested. The proofs say that a pattern is right if you get one.
 - The rules about a heap game's solver are for heaps that are small enough to have all their moves listed.
-- The solver is proved for heap games, for the demo's Cram, and for any finite table of moves on Int pieces (proved.stet). For your own game, put a claim on a function of yours that calls the solver, and `stet prove` checks the proofs that your claim relies on. They may fail if your `moves_of` could panic. They take it as the rules, right or wrong.
+- The solver is proved for heap games, for the demo's Cram, and for any finite table of moves on Int pieces (proved.stet). For your own game, put a claim on a function of yours that calls the solver, and `stet prove` checks the proofs that your claim relies on. They may fail if your `moves_of` could panic, or reach the prover's limit. They take it as the rules, right or wrong.
 
 ## What's only tested
-- That the search ends. Generated games, some of them hundreds of moves long, are compared with a plain solver, and small ones with playing them out in full.
-- That it gets to a cycle and refuses the game, even if other lines of play make new pieces forever.
-- That a near cycle is refused promptly. Generated games with shuffled moves, and games at the very limits, panic if the search goes past the cycle (tests/near_cycles.tests).
-- That several endless games with a near cycle, tables of refusals, and a pattern whose largest take is out of reach each take under 10 s and 1 GB (test/refusal_cost.stet).
-- That a long search stays cheap, by solving two deep games under a limit on memory and a wide one under a limit on time (test/search_cost.stet).
-- Which reason is given when a heap game's rules are refused.
-- That a pattern is found when there are enough terms, with the shortest period and the earliest start, and the exact `terms_checked`. Well-known games are compared with their published patterns. Every three-digit game, and generated ones with larger takes, are compared with trying each period and start.
-- That a position of several different games agrees with a solver. Generated ones with heaps of up to 255 are compared, page by page.
-- That a position's answers stay cheap for huge heaps and skips, and that its heaps share their patterns (test/position_cost.stet and tests/pages.tests).
-- That games which are written differently, but allow the same moves, are equal.
+Tests check each of these, and no proof does.
+- The search ends. Generated games, some of them hundreds of moves long, are compared with a plain solver, and small ones with playing them out in full.
+- It gets to a cycle and refuses the game, even if other lines of play make new pieces forever.
+- A near cycle is refused promptly. Generated games with shuffled moves, and games at the very limits, panic if the search goes past the cycle (tests/near_cycles.tests).
+- Several endless games with a near cycle, tables of refusals, and a pattern whose largest take is out of reach each take under 10 s and 1 GB (test/refusal_cost.stet).
+- A long search stays cheap. Two deep games are solved under a limit on memory, and a wide one under a limit on time (test/search_cost.stet).
+- The right reason is given when a heap game's rules are refused.
+- A pattern is found when there are enough terms, with the shortest period and the earliest start, and the exact `terms_checked`. Well-known games are compared with their published patterns. Every three-digit game, and generated ones with larger takes, are compared with trying each period and start.
+- A position of several different games agrees with a solver. Generated ones with heaps of up to 255 are compared, page by page.
+- A position's answers stay cheap for huge heaps and skips, and that its heaps share their patterns (test/position_cost.stet and tests/pages.tests).
+- Games which are written differently, but allow the same moves, are equal.
+- A claim about each of three small games can be proved in a project that imports the package (test/users_claims.sh).
 
 Indexes and arithmetic that the compiler hasn't proved safe are checked at run time.
+
+## Limits
+### A solver's time and memory
+A solver has no limit on its work. Rules that make new pieces forever and never bring one back, such as a heap that can shrink below zero, can't be told from a long game, and run until memory is gone.
+
+In a long game, the search drops the moves of pieces that are far behind it, and lists them again when it gets back. It does that once for each piece, so it saves no memory in a game where every piece along the way first leads down a long side line. There, 5,000 pieces with 1,000 moves each take 210 MB or more. That depends on the size of a piece, and with pairs of Ints it's 477 MB.
+
+### How near a cycle has to be
+A cycle near the position is refused promptly, in whatever order the moves are listed, and even in a game with endlessly many pieces. Its *distance* is the fewest moves that it takes to reach its farthest piece from the position. It's *near* if that distance is short, and play can't reach too many different pieces within it:
+
+| Distance | Most pieces within it, counting the position's own |
+|-|-|
+| Up to 3 moves | 20,000 |
+| Up to 10 moves | 1,000 |
+
+The solver then refuses without asking for the moves of any piece that's farther away, so it doesn't matter how fast the game grows out there. It takes about as long as listing the near pieces' moves a few times. A word that comes back in four moves, with 27 to choose from each time, is near. So is a heap of 10,000 that may gain a counter or lose any number. If a cycle is near one piece, but the position's others bring the count too high, it's refused once the pieces before that one are solved.
+
+Beyond that, the solver follows each piece's first move as far as it goes, and looks around more widely as it does. It finds any cycle in the end, if it gets that far. But depending on the order of the moves, it may first take a very long time, run out of memory, or ask about a piece so large that your `moves_of` panics. For example, where a move doubles a heap or takes one counter, heaps up to 20 have a near cycle, and a heap of 21 may overflow. It helps to list the moves that shrink a piece first.
+
+A solver remembers the pieces that led to a cycle, and a later search stops at the first of them that it meets. So a table of refusals costs about as much as one.
+
+A game that ends pays for the watch on near cycles by having some near pieces' moves listed again. You won't notice that in Nim, Kayles or a game with far more pieces than those limits. Cram on 3 by 6 and Grundy's game from 6,000 are nearly all near, and spend about two fifths of their time on it.
+
+### Finding a pattern
+By Guy and Smith's theorem, a pattern needs `max(start, 1) + period` terms, or twice that if heaps can split, plus the largest take. So if the largest take is `max_terms` or more, you get none at once. With splits, the time grows with the square of the terms: 0.127 needs 93,167 and takes a second, and 0.16 needs 509,622 and takes half a minute.
+
+`max_terms` stops at 2^56. A larger number, such as the largest Int, is a mistake that panics.
+
+### Positions of heaps
+A count or a page tries at most `start + period` moves for each heap and each count that its game may take, however large the heaps are and however many moves you skip. Ten heaps of 10^18 in 0.127 take about a millisecond.
+
+Each move goes through all of a position's heaps. So playing out a Kayles heap of 100,000, which splits into thousands of heaps on the way, takes about 10 s.
+
+A page holds all of its moves, so one of billions runs out of memory.
+
+### Proving your own claims
+If a claim of yours relies on the solver, your project proves the solver's claims again for your game. That can reach the prover's limit, even with `stet prove --thorough`. Your claim is then reported as not proved, though it may be true.
+
+## Where things are
+| Place | What's there |
+|-|-|
+| grundy.stet | It names all the types that callers can use. |
+| src/ | This is the code that runs. Start at solver.stet, heap_game.stet or heap_position.stet. |
+| src/cycles/ | This code watches for cycles during the solver's search. Start at lookout.stet. |
+| src/spec/ | These are the definitions that the claims are written in. They never run. |
+| src/lemmas/ | These are the proofs behind the claims. They never run either. |
+| proved.stet | It has the claims about several calls together. |
+| tests/ | These tests use the package as a caller would. What they share is in tests/helpers/. |
+| test/ | These scripts try large games, limits on time and memory, and a user's proofs. |
+
+To check a change, run `stet prove --thorough` and then `stet test --thorough --scripts`.
