@@ -7,8 +7,11 @@ import ./reached { Reached }
 import ./refusals { Refusals, shows_a_cycle }
 import ./walk { Link, Walk }
 
-// For each piece that was reached, the indexes of some that its moves leave.
-type Links = List<List<Size>>
+// The links from piece n are `all[bounds[n]..bounds[n + 1]]`. A list for each piece would take more
+// time and memory.
+data Links { all: List<Link> = [], bounds: List<Size> = [0] }
+
+fn Links.from(self, at: Size) -> [Link] { @all[@bounds[at]..@bounds[at + 1]] }
 
 // If play can reach a cycle from the position, this finds a route that goes round one, or ends at a
 // refused piece, once `max_links` is large enough.
@@ -36,7 +39,7 @@ internal fn find_route<Piece: Key + Copy + Owned>(
       return reached.route_along(moves_of, position, walk)
     }
 
-    for to in links[step.at] { walk.add(Link { from: step.at, to }) }
+    for link in links.from(step.at) { walk.add(link) }
   }
 
   none
@@ -52,27 +55,27 @@ fn spread<Piece: Key + Copy + Owned>(
   max_links: Size,
 ) -> Links {
   proved require reached.is_from(moves_of, position)
-  claim reached.is_from(moves_of, position) and are_links(moves_of, reached, result)
+  claim reached.is_from(moves_of, position) and reached.are_links(moves_of, result.all)
 
-  var links = Links(), room = max_links
-  while links.size < reached.pieces.size {
-    invariant reached.is_from(moves_of, position) and are_links(moves_of, reached, links)
-
-    at = links.size
-    links.push([])
-    if room == 0 or known.has(reached.pieces.key_at(at)) { continue }
+  var links = Links {}, at: Size = 0
+  while at < reached.pieces.size {
+    invariant reached.is_from(moves_of, position) and reached.are_links(moves_of, links.all)
 
     spec piece = reached.pieces.key_at(at)
-    left = first_left(moves_of(reached.pieces.key_at(at)), room)
-    room -= left.size
-    for next in left {
-      invariant reached.is_from(moves_of, position) and are_links(moves_of, reached, links)
-      invariant at < reached.pieces.size and reached.pieces.key_at(at) == piece
+    room = max_links - links.all.size
+    if room > 0 and not known.has(reached.pieces.key_at(at)) {
+      for next in first_left(moves_of(reached.pieces.key_at(at)), room) {
+        invariant reached.is_from(moves_of, position) and reached.are_links(moves_of, links.all)
+        invariant reached.pieces.position(piece) == at
 
-      to = reached.pieces.position(next) else reached.pieces.size
-      if to == reached.pieces.size { reached.add(next, from: at) }
-      links[at].push(to)
+        to = reached.pieces.position(next) else reached.pieces.size
+        if to == reached.pieces.size { reached.add(next, from: at) }
+        links.all.push(Link { from: at, to })
+      }
     }
+
+    links.bounds.push(links.all.size)
+    at += 1
   }
 
   links
@@ -89,14 +92,4 @@ fn first_left<Piece: Key + Copy + Owned>(moves: [List<Piece>], limit: Size) -> L
   }
 
   left
-}
-
-spec fn are_links<Piece: Key + Copy + Owned>(
-  moves_of: fn(Piece) -> List<List<Piece>>,
-  reached: Reached<Piece>,
-  links: Links,
-) -> Bool {
-  every from, targets in links {
-    every to in targets { reached.is_link(moves_of, from, to) }
-  }
 }

@@ -1,7 +1,7 @@
 // The pieces that a search for cycles has reached from a position, and the routes to them.
 
 import ../spec/routes { is_route, is_route_from, leads_to }
-import ./walk { Walk }
+import ./walk { Link, Walk }
 
 internal type Reached<Piece: Key + Copy + Owned> {
   // The nearest come first. A walk knows each one by its index here.
@@ -61,12 +61,20 @@ internal spec fn Reached.is_walked_by(
   moves_of: fn(Piece) -> List<List<Piece>>,
   walk: Walk,
 ) -> Bool {
-  walk.piece_count() <= @pieces.size and every link in walk.given {
+  walk.piece_count() <= @pieces.size and @are_links(moves_of, walk.given)
+}
+
+internal spec fn Reached.are_links(
+  self,
+  moves_of: fn(Piece) -> List<List<Piece>>,
+  links: [Link],
+) -> Bool {
+  every link in links {
     if link.from is some(from) { @is_link(moves_of, from, link.to) }
   }
 }
 
-internal spec fn Reached.is_link(
+spec fn Reached.is_link(
   self,
   moves_of: fn(Piece) -> List<List<Piece>>,
   from: Size,

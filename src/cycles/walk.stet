@@ -18,6 +18,7 @@ internal type Walk {
   // It only follows the links that it's given.
   claim every link in @waiting { @given.has(link) }
   claim every i in 1..@path.size { @given.has(Link { from: @path[i - 1], to: @path[i] }) }
+  // Its marks can be trusted about what's on the path.
   claim every at in @path { at < @marks.size }
   claim every at, mark in @marks { mark != :on_path or @path.has(at) }
 
