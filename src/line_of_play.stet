@@ -13,15 +13,14 @@ import ./visit { Outcome, Visit, stays_right }
 // How many moves past a piece the search has to be before it forgets that visit.
 const recent_visits = 32
 
-type Progress<Piece: Key + Copy + Owned> =
-  | first_visit(Visit<Piece>)
-  | forgotten
-  // It's never forgotten, or a piece with many moves could have them all listed again for each.
-  | second_visit(Visit<Piece>)
+type Progress<Piece: Key + Copy + Owned> = visiting(Visit<Piece>) | forgotten
 
 // Each piece is left by a move of the one before.
 internal type LineOfPlay<Piece: Key + Copy + Owned> {
   internal readonly pieces: Map<Piece, Progress<Piece>> = Map(),
+  // This many of the first pieces have been forgotten once. That never happens again, or a piece
+  // with many moves could have them all listed again for each of them.
+  forgotten_count: Size = 0,
 }
 
 internal fn LineOfPlay.new() -> LineOfPlay<Piece> { LineOfPlay {} }
@@ -40,12 +39,12 @@ internal inline fn LineOfPlay.push(
   proved require @pieces.is_empty() or leads_to(moves_of(@last()), piece)
   claim @is_right(moves_of, known) and identical(@pieces.keys(), (old @pieces).keys() + [piece])
 
-  if @pieces.size > recent_visits {
-    edit far_behind = @pieces.value_at(@pieces.size - 1 - recent_visits)
-    if far_behind is :first_visit(_) { far_behind = :forgotten }
+  if @pieces.size - @forgotten_count > recent_visits {
+    @pieces.value_at(@forgotten_count) = :forgotten
+    @forgotten_count += 1
   }
 
-  @pieces[piece] = :first_visit(Visit { moves: moves_of(piece) })
+  @pieces[piece] = :visiting(Visit { moves: moves_of(piece) })
 }
 
 // Goes on with the last piece's visit, as far as the known values allow.
@@ -63,11 +62,11 @@ internal fn LineOfPlay.advance(
 
   last = @pieces.size - 1
   if @pieces.value_at(last) is :forgotten {
-    @pieces.value_at(last) = :second_visit(Visit { moves: moves_of(@last()) })
+    @pieces.value_at(last) = :visiting(Visit { moves: moves_of(@last()) })
   }
 
   match edit @pieces.value_at(last) {
-    :first_visit(visit) | :second_visit(visit) => visit.advance(known)
+    :visiting(visit) => visit.advance(known)
     :forgotten => never
   }
 }
@@ -90,6 +89,7 @@ internal fn LineOfPlay.finish_last(
   last = copy @last()
   known[last] = value
   @pieces.swap_remove(last)
+  @forgotten_count = min(@forgotten_count, @pieces.size)
 
   // The piece is new, so no other value changes.
   prove only_grew(before, known)
@@ -100,7 +100,7 @@ internal fn LineOfPlay.finish_last(
 
   // Nor does anything that the other visits have combined so far.
   prove every piece, progress in @pieces { progress.is_right(moves_of(piece), known) } by {
-    if progress is :first_visit(visit) | :second_visit(visit) { stays_right(before, known, visit) }
+    if progress is :visiting(visit) { stays_right(before, known, visit) }
   }
 }
 
@@ -136,7 +136,7 @@ spec fn LineOfPlay.is_a_route(self, moves_of: fn(Piece) -> List<List<Piece>>) ->
 
 spec fn Progress.is_right(self, moves: [List<Piece>], known: Map<Piece, Value>) -> Bool {
   match self {
-    :first_visit(visit) | :second_visit(visit) => visit.moves == moves and visit.is_right(known)
+    :visiting(visit) => visit.moves == moves and visit.is_right(known)
     :forgotten => true
   }
 }
