@@ -177,7 +177,7 @@ Tests check each of these, and no proof does.
 - The right reason is given when a heap game's rules are refused.
 - A pattern is found when there are enough terms, with the shortest period and the earliest start, and the exact `terms_checked`. Well-known games are compared with their published patterns. Every three-digit game, and generated ones with larger takes, are compared with trying each period and start.
 - A position of several different games agrees with a solver. Generated ones with heaps of up to 255 are compared, page by page.
-- A position's answers stay cheap for huge heaps and skips, and that its heaps share their patterns (test/position_cost.stet and tests/pages.tests).
+- A position's answers stay cheap for huge heaps and skips, and its heaps share their patterns (test/position_cost.stet and tests/pages.tests).
 - Games which are written differently, but allow the same moves, are equal.
 - A claim about each of three small games can be proved in a project that imports the package (test/users_claims.sh).
 

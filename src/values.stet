@@ -10,6 +10,13 @@ pub inline fn smallest_missing(values: [Value]) -> Value {
     if smaller < result { values.has(smaller) }
   }
 
+  // Scanning a few values is quicker than making a table.
+  if values.size <= 4 {
+    var missing: Value = 0
+    while values.has(missing) { missing += 1 }
+    return missing
+  }
+
   // A list of n values can't have all of 0 to n, so larger ones don't matter.
   var is_present = List.filled(values.size + 1, false)
   for at, value in values {
