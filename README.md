@@ -139,7 +139,7 @@ For a solver:
 - Each value that it gives or remembers is the smallest that none of the piece's moves leaves. No call makes it forget one, even if that call is refused.
 - Every move reported as winning is one of the game's moves, and leaves a combined value of zero. No move that does so is left out. They come once each, in the order of the pieces and then of their moves.
 - The winner is `:second` exactly when the combined value is zero, which is exactly when there's no winning move.
-- The winner really can force a win in a finite number of moves, and the other player can't. A move is reported exactly when whoever makes it can then force a win. That's the Sprague-Grundy theorem, which src/perfect_play.stet proves.
+- The winner really can force a win in a finite number of moves, and the other player can't. A move is reported exactly when whoever makes it can then force a win. That's the Sprague-Grundy theorem, which src/lemmas/sprague_grundy.stet proves.
 - A position from which a piece can come back never gets a value, a winner or moves. It isn't proved to get a refusal.
 - Whatever a search for cycles reports leads to a real cycle. So the cycle in a refusal is a real one that play can reach from the position, whatever was asked before.
 

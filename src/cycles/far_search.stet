@@ -59,6 +59,7 @@ fn spread<Piece: Key + Copy + Owned>(
 
   var links = Links {}, at: Size = 0
   while at < reached.pieces.size {
+    // Each piece and link so far comes from a real move, so a walk over them is a real route.
     invariant reached.is_from(moves_of, position) and reached.are_links(moves_of, links.all)
 
     spec piece = reached.pieces.key_at(at)
